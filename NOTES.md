@@ -1,0 +1,22 @@
+# Notes
+
+## Open questions
+SPEC.md is a brief, so these were decided here. The owner may want them otherwise.
+
+- **What do the two inputs look like?** No format is given, so both are lines of words, as README.md
+  describes. A registry's own export has to be converted.
+- **Is a withdrawn file still listed?** Here it is, with a mark, like a yanked release. A mirror that
+  drops withdrawn files from its listing is reported as broken.
+- **What does "explains the most" count?** The mirror's entries. Files that the mirror lacks only
+  break ties. So a mirror that stalled, and then fetched one new file, reads as having skipped all
+  that lies between.
+- **Can a removed name be published again?** Here it can, and the repair list then fetches the new
+  publication. Nothing else brings a removed file back.
+
+## Rules that must always hold
+1. A faithful copy of any past state of the registry is never called broken.
+2. A mirror that matches no past state is always called broken.
+3. A file whose checksum never appeared in the journal is always flagged as foreign.
+4. No position explains more of the mirror's entries than the one that's reported.
+5. Applying the repair list gives exactly the registry's current listing.
+6. The repair list never brings back a removed file or package.
