@@ -1,0 +1,35 @@
+// What the journal and the listing have in common: each line is a list of words.
+
+pub table Problem | message: Str {
+  not_utf8        | "the line isn't UTF-8"
+  unsafe_to_print | "the line has a control character"
+}
+
+// The words end up in a report on the operator's terminal, and a mirror isn't trusted, so a line
+// with anything that could move the cursor or hide text is refused.
+pub fn of(line: [u8]) -> List<Str> {
+  text = line.utf8() else fail Problem.not_utf8
+  for char in text.chars {
+    if char != '\t' and char.is_unsafe_to_print() { fail Problem.unsafe_to_print }
+  }
+
+  text.words().list()
+}
+
+// Tools disagree on the case of hex digits, but case matters in base64. So only a digest that's all
+// hex is put in lower case, along with any prefix such as "sha256:".
+pub fn checksum(word: Str) -> Text {
+  (before, after) = word.cut_last(':')
+  digest = after else before
+  if digest.bytes.all(byte => byte.to_digit(16) is not none) { word.lower_ascii() } else { word }
+}
+
+expect of(" a\tb  c ") == ["a", "b", "c"]
+expect of("").is_empty()
+expect of([0xff]) fails Problem.not_utf8
+expect of("a \u{1b}[2J") fails Problem.unsafe_to_print
+expect of("a\u{202e}b") fails Problem.unsafe_to_print
+
+expect checksum("AB12") == "ab12"
+expect checksum("SHA256:AB12") == "sha256:ab12"
+expect checksum("sha512-Zm9vYg==") == "sha512-Zm9vYg=="
