@@ -1,0 +1,84 @@
+// The registry's journal, and what it means. Each line is a serial number and an action.
+import ./listing { Entry, FileId }
+import ./words
+
+pub type Action =
+  | publish(FileId, checksum: Text)
+  | withdraw(FileId)
+  | restore(FileId)
+  | remove(FileId)
+  | remove_package(Text)
+
+pub data Event { serial: Int, action: Action }
+
+// A position is a number of events from the start, so 0 is the empty registry, and the event with
+// index i leads to position i + 1. Serials may have gaps, and are only for people to read.
+//
+// This defines what the registry listed for a file at a position. It's the meaning of the journal,
+// which the claims in the other modules refer to.
+pub spec fn entry_at(events: [Event], position: Int, id: FileId) -> Entry? {
+  if position <= 0 or position > events.size { return none }
+  before = entry_at(events, position - 1, id)
+  match events[position - 1].action {
+    :publish(file, checksum) if file == id => Entry { checksum }
+    :withdraw(file) if file == id => Entry { ..try before, is_withdrawn: true }
+    :restore(file) if file == id => Entry { ..try before, is_withdrawn: false }
+    :remove(file) if file == id => none
+    :remove_package(package) if package == id.package => none
+    else => before
+  }
+}
+
+pub Event is Shown {
+  fn text(self) -> Text {
+    match @action {
+      :publish(id, checksum) => "{@serial} publish {id} {checksum}"
+      :withdraw(id) => "{@serial} withdraw {id}"
+      :restore(id) => "{@serial} restore {id}"
+      :remove(id) => "{@serial} remove {id}"
+      :remove_package(package) => "{@serial} remove-package {package}"
+    }
+  }
+}
+
+pub table Problem | message: Str {
+  bad_serial      | "expected a serial number from 1 to 9223372036854775807"
+  out_of_order    | "the serial number isn't above the one before it"
+  unknown_action  | "expected publish, withdraw, restore, remove or remove-package after the serial"
+  bad_publish     | "expected PACKAGE FILE CHECKSUM after the action"
+  bad_file        | "expected PACKAGE FILE after the action"
+  bad_package     | "expected just PACKAGE after the action"
+}
+
+fn parse_file(operands: [Str]) -> FileId {
+  [package, name] = operands else fail Problem.bad_file
+  FileId { package, name }
+}
+
+fn parse_action(verb: Str, operands: [Str]) -> Action {
+  match verb {
+    "publish" => {
+      [package, name, checksum] = operands else fail Problem.bad_publish
+      :publish(FileId { package, name }, words.checksum(checksum))
+    }
+    "withdraw" => :withdraw(parse_file(operands))
+    "restore" => :restore(parse_file(operands))
+    "remove" => :remove(parse_file(operands))
+    "remove-package" => {
+      [package] = operands else fail Problem.bad_package
+      :remove_package(package)
+    }
+    else => fail Problem.unknown_action
+  }
+}
+
+pub fn add_line(edit events: List<Event>, line: [u8]) {
+  parts = words.of(line)
+  first = parts.first() else return
+  serial = first.to_int() else fail Problem.bad_serial
+  if serial < 1 { fail Problem.bad_serial }
+  if events.last() is some(last) and serial <= last.serial { fail Problem.out_of_order }
+
+  verb = parts.get(1) else fail Problem.unknown_action
+  events.push(Event { serial, action: parse_action(verb, parts[2..]) })
+}
