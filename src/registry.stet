@@ -1,0 +1,133 @@
+// Replays the journal into a timeline for each file.
+import ./journal { Event, entry_at }
+import ./listing { Entry, FileId }
+import ./timeline { Timeline, entry_in }
+
+pub type Timelines = Map<FileId, Timeline>
+
+pub type Registry { pub readonly events: List<Event>, pub readonly timelines: Timelines }
+  claim is_replayed(@timelines, @events, @events.size)
+
+// An event withdraws or restores a file that was never published, or has been removed. There's no
+// telling what the registry lists after that, and guessing could bring a removed file back.
+pub data NoSuchFile { event: Event }
+
+pub spec fn recorded(timelines: Timelines, position: Int, id: FileId) -> Entry? {
+  entry_in((try timelines.get(id)).changes, position)
+}
+
+spec fn ends_by(timelines: Timelines, position: Int) -> Bool {
+  every _, timeline in timelines { timeline.end() <= position }
+}
+
+// The timelines say just what the first `done` events do.
+spec fn is_replayed(timelines: Timelines, events: [Event], done: Int) -> Bool {
+  ends_by(timelines, done) and every id: FileId {
+    every position in 0..=done {
+      recorded(timelines, position, id) == entry_at(events, position, id)
+    }
+  }
+}
+
+spec fn marks_absent_file(events: [Event], index: Int) -> Bool {
+  0 <= index < events.size
+    and events[index].action is :withdraw(id) | :restore(id)
+    and entry_at(events, index, id) is none
+}
+
+pub fn replay(take events: List<Event>) -> Registry {
+  claim fails == any index in 0..(old events).size { marks_absent_file(old events, index) }
+  claim if succeeds { result.events == old events }
+
+  var timelines = Map<FileId, Timeline>()
+
+  // For each package, the files that were published since it was last removed.
+  var published = Map<Text, List<Text>>()
+
+  for index, event in events {
+    invariant is_replayed(timelines, events, index)
+    invariant every earlier in 0..index { not marks_absent_file(events, earlier) }
+    invariant every id: FileId {
+      entry_at(events, index, id) is none
+        or (published.get(id.package) is some(names) and names.has(id.name))
+    }
+
+    position = index + 1
+    prove every id: FileId {
+      recorded(timelines, position, id) == recorded(timelines, index, id)
+    }
+
+    match event.action {
+      :publish(id, checksum) => {
+        record(edit timelines, id, position, Entry { checksum })
+        published.get_or_insert(id.package, []).push(id.name)
+      }
+      :withdraw(id) | :restore(id) => {
+        entry = latest(timelines, id) else fail NoSuchFile { event }
+        is_withdrawn = event.action is :withdraw(_)
+        record(edit timelines, id, position, Entry { ..entry, is_withdrawn })
+      }
+      :remove(id) => record(edit timelines, id, position, none)
+      :remove_package(package) => {
+        names = published.swap_remove(package) else []
+        record_removals(edit timelines, package, names, position)
+      }
+    }
+  }
+
+  Registry { events, timelines }
+}
+
+fn record(edit timelines: Timelines, id: FileId, position: Size, entry: Entry?) {
+  proved require position > 0 and ends_by(timelines, position)
+  claim ends_by(timelines, position)
+  claim every other: FileId, at: Int {
+    recorded(timelines, at, other)
+      == if other == id and at >= position { entry } else { recorded(old timelines, at, other) }
+  }
+
+  timelines.get_or_insert(id, Timeline()).record(position, entry)
+}
+
+fn record_removals(edit timelines: Timelines, package: Str, names: [Text], position: Size) {
+  proved require position > 0 and ends_by(timelines, position)
+  claim ends_by(timelines, position)
+  claim are_removed(timelines, old timelines, package, names, position)
+
+  for index, name in names {
+    invariant ends_by(timelines, position)
+    invariant are_removed(timelines, old timelines, package, names[..index], position)
+
+    record(edit timelines, FileId { package, name }, position, none)
+  }
+}
+
+spec fn are_removed(
+  after: Timelines,
+  before: Timelines,
+  package: Str,
+  names: [Text],
+  position: Int,
+) -> Bool {
+  every id: FileId, at: Int {
+    is_removed = id.package == package and names.has(id.name) and at >= position
+    recorded(after, at, id) == if is_removed { none } else { recorded(before, at, id) }
+  }
+}
+
+fn latest(timelines: Timelines, id: FileId) -> Entry? {
+  claim every at: Int {
+    if ends_by(timelines, at) { result == recorded(timelines, at, id) }
+  }
+
+  (try timelines.get(id)).latest()
+}
+
+// The position after the last event.
+pub fn Registry.head(self) -> Size { @events.size }
+
+pub fn Registry.current_entry(self, id: FileId) -> Entry? {
+  claim result == entry_at(@events, @events.size, id)
+
+  latest(@timelines, id)
+}
