@@ -29,6 +29,45 @@ pub spec fn entry_at(events: [Event], position: Int, id: FileId) -> Entry? {
   }
 }
 
+spec fn removes(event: Event, id: FileId) -> Bool {
+  event.action == :remove(id) or event.action == :remove_package(id.package)
+}
+
+spec fn publishes(event: Event, id: FileId) -> Bool {
+  event.action is :publish(file, _) and file == id
+}
+
+// The file or its package was removed, and the file hasn't been published since.
+pub spec fn stays_removed(events: [Event], id: FileId) -> Bool {
+  any index in 0..events.size {
+    removes(events[index], id)
+      and every later in index + 1..events.size { not publishes(events[later], id) }
+  }
+}
+
+pub proof fn removed_is_absent(events: [Event], id: FileId) {
+  claim if stays_removed(events, id) { entry_at(events, events.size, id) is none }
+
+  prove every index in 0..events.size {
+    if removes(events[index], id)
+        and every later in index + 1..events.size { not publishes(events[later], id) } {
+      entry_at(events, events.size, id) is none
+    }
+  } by {
+    absent_until_published(events, id, index + 1, events.size)
+  }
+}
+
+proof fn absent_until_published(events: [Event], id: FileId, from: Int, to: Int) {
+  require 0 <= from <= to <= events.size
+  claim if entry_at(events, from, id) is none
+      and every index in from..to { not publishes(events[index], id) } {
+    entry_at(events, to, id) is none
+  }
+
+  if from < to { absent_until_published(events, id, from, to - 1) }
+}
+
 pub Event is Shown {
   fn text(self) -> Text {
     match @action {
