@@ -1,6 +1,7 @@
 // Replays the journal into a timeline for each file.
 import ./journal { Event, entry_at }
 import ./listing { Entry, FileId }
+import ./spans { Span, covering }
 import ./timeline { Timeline, entry_in }
 
 pub type Timelines = Map<FileId, Timeline>
@@ -130,4 +131,16 @@ pub fn Registry.current_entry(self, id: FileId) -> Entry? {
   claim result == entry_at(@events, @events.size, id)
 
   latest(@timelines, id)
+}
+
+// The positions at which the registry listed `entry` for the file, or didn't list it if that's
+// none.
+pub fn Registry.spans_of(self, id: FileId, entry: Entry?) -> List<Span> {
+  claim every span in result { span.last <= @events.size }
+  claim every position in 0..=@events.size {
+    covering(result, position) == Int(entry_at(@events, position, id) == entry)
+  }
+
+  if @timelines.get(id) is some(timeline) { return timeline.spans_of(entry, @head()) }
+  Timeline().spans_of(entry, @head())
 }

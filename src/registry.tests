@@ -39,3 +39,21 @@ test "a file that isn't there can't be restored or withdrawn" {
     event: Event { serial: 5, .. },
   }
 }
+
+test "an entry has a span for each time that it was correct" {
+  history = replay(events_of("""
+    1 publish pad 2 bb
+    2 publish pad 1 aa
+    3 restore pad 1
+    4 withdraw pad 1
+    5 restore pad 1
+    6 remove-package pad
+    """))
+  id = file("pad", "1")
+  expect history.spans_of(id, Entry { checksum: "aa" })
+    == [Span { first: 2, last: 3 }, Span { first: 5, last: 5 }]
+  expect history.spans_of(id, Entry { checksum: "aa", is_withdrawn: true })
+    == [Span { first: 4, last: 4 }]
+  expect history.spans_of(id, none) == [Span { first: 0, last: 1 }, Span { first: 6, last: 6 }]
+  expect history.spans_of(each(id, file("zip", "1")), Entry { checksum: "bb" }).is_empty()
+}

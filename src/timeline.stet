@@ -1,12 +1,15 @@
 // The history of one file.
 import ./listing { Entry }
+import ./spans { Span, covering }
 
 // An event that touched the file, and the entry that it left, which may be the same as before.
 pub data Change { position: Size, entry: Entry? }
 
 pub type Timeline { pub readonly changes: List<Change> = [] }
   claim every i in 0..@changes.size { @changes[i].position > 0 }
-  claim every i in 1..@changes.size { @changes[i - 1].position <= @changes[i].position }
+  claim every j in 0..@changes.size {
+    every i in 0..j { @changes[i].position <= @changes[j].position }
+  }
 
 pub spec fn entry_in(changes: [Change], position: Int) -> Entry? {
   last = changes.last() else return none
@@ -38,4 +41,37 @@ pub fn Timeline.latest(self) -> Entry? {
   }
 
   (try @changes.last()).entry
+}
+
+// The positions up to `head` at which the file's entry was `wanted`, in order. There can be several
+// spans, as when a file is withdrawn and then restored.
+pub fn Timeline.spans_of(self, wanted: Entry?, head: Size) -> List<Span> {
+  require @end() <= head
+  claim every span in result { span.last <= head }
+  claim every at in 0..=head {
+    covering(result, at) == Int(entry_in(@changes, at) == wanted)
+  }
+
+  var found = List<Span>(), since: Size = 0, current: Entry? = none
+  for index, change in @changes {
+    invariant since <= head
+      and (index == 0 and since == 0 or index > 0 and since <= @changes[index - 1].position)
+    invariant every span in found { span.last <= head }
+    invariant every at in since..=head { entry_in(@changes[..index], at) == current }
+    invariant every at in 0..=head {
+      covering(found, at) == Int(at < since and entry_in(@changes[..index], at) == wanted)
+    }
+
+    prove @changes[..index + 1][..index] == @changes[..index]
+    if change.entry == current { continue }
+    if current == wanted and since < change.position {
+      found.push(Span { first: since, last: change.position - 1 })
+    }
+
+    since = change.position
+    current = change.entry
+  }
+
+  if current == wanted { found.push(Span { first: since, last: head }) }
+  found
 }
