@@ -1,0 +1,119 @@
+// Finds the journal position that explains the most of a mirror.
+import ./journal { Event, entry_at }
+import ./listing { FileId, Listing }
+import ./registry { Registry }
+import ./spans { Span, coverage, covering }
+
+pub data Fit {
+  position: Size,
+  earliest: Size,  // the first position that fits as well
+  explained: Int,  // how many of the mirror's entries were correct at `position`
+}
+
+// The mirror has what the registry had for this file at the position, which may be nothing.
+pub spec fn agrees(events: [Event], mirror: Listing, position: Int, id: FileId) -> Bool {
+  mirror.get(id) == entry_at(events, position, id)
+}
+
+pub spec fn is_copy_at(events: [Event], mirror: Listing, position: Int) -> Bool {
+  every id: FileId { agrees(events, mirror, position, id) }
+}
+
+spec fn agreeing(events: [Event], mirror: Listing, position: Int, ids: [FileId]) -> Int {
+  ids.count(id => agrees(events, mirror, position, id))
+}
+
+pub spec fn explained_at(events: [Event], mirror: Listing, position: Int) -> Int {
+  agreeing(events, mirror, position, mirror.keys())
+}
+
+// For each position, how many of these files the mirror agrees with it about.
+fn agreement(registry: Registry, mirror: Listing, ids: [FileId]) -> List<Int> {
+  spec events = registry.events
+  claim result.size == events.size + 1
+  claim every at in 0..=events.size { result[at] == agreeing(events, mirror, at, ids) }
+
+  var correct = List<Span>()
+  for index, id in ids {
+    invariant every span in correct { span.last <= events.size }
+    invariant every at in 0..=events.size {
+      covering(correct, at) == agreeing(events, mirror, at, ids[..index])
+    }
+
+    correct.append(registry.spans_of(id, mirror.get(id)))
+  }
+
+  coverage(correct, registry.head())
+}
+
+// The files that the journal names and the mirror doesn't have.
+pub fn absent_files(registry: Registry, mirror: Listing) -> List<FileId> {
+  claim every id: FileId {
+    result.has(id) == (registry.timelines.has(id) and not mirror.has(id))
+  }
+
+  registry.timelines.keys().filter(id => not mirror.has(id))
+}
+
+// Entries alone would leave a faithful copy tied with each later position that only adds files, so
+// a tie goes to the position with the fewest files that the mirror lacks, and then to the latest.
+pub fn best(registry: Registry, mirror: Listing) -> Fit {
+  spec events = registry.events
+  claim result.earliest <= result.position <= events.size
+  claim result.explained == explained_at(events, mirror, result.position)
+
+  // No position explains more.
+  claim every at in 0..=events.size { explained_at(events, mirror, at) <= result.explained }
+
+  // If the mirror is a faithful copy of any state, the last such state is found.
+  claim every at in 0..=events.size {
+    if is_copy_at(events, mirror, at) {
+      is_copy_at(events, mirror, result.position) and result.earliest <= at <= result.position
+    }
+  }
+
+  absent = absent_files(registry, mirror)
+  explained = agreement(registry, mirror, mirror.keys())
+  rightly_absent = agreement(registry, mirror, absent)
+
+  var position: Size = 0, earliest: Size = 0
+  for at in 1..explained.size {
+    invariant earliest <= position < at
+    invariant every other in 0..at {
+      (explained[other], rightly_absent[other]) <= (explained[position], rightly_absent[position])
+    }
+
+    invariant every other in 0..at {
+      earliest <= other <= position
+        or (explained[other], rightly_absent[other])
+          < (explained[position], rightly_absent[position])
+    }
+
+    score = (explained[at], rightly_absent[at])
+    best_score = (explained[position], rightly_absent[position])
+    if score > best_score { earliest = at }
+    if score >= best_score { position = at }
+  }
+
+  prove every at in 0..=events.size {
+    is_copy_at(events, mirror, at)
+      == (explained[at] == mirror.size and rightly_absent[at] == absent.size)
+  } by {
+    copy_agrees_on_all(registry, mirror, absent, at)
+  }
+
+  Fit { position, earliest, explained: explained[position] }
+}
+
+proof fn copy_agrees_on_all(registry: Registry, mirror: Listing, absent: [FileId], at: Int) {
+  spec events = registry.events
+
+  require 0 <= at <= registry.events.size
+  require every id: FileId {
+    absent.has(id) == (registry.timelines.has(id) and not mirror.has(id))
+  }
+
+  claim is_copy_at(events, mirror, at)
+    == (explained_at(events, mirror, at) == mirror.size
+      and agreeing(events, mirror, at, absent) == absent.size)
+}
