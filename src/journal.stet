@@ -68,6 +68,18 @@ proof fn absent_until_published(events: [Event], id: FileId, from: Int, to: Int)
   if from < to { absent_until_published(events, id, from, to - 1) }
 }
 
+pub spec fn has_checksum(events: [Event], checksum: Str) -> Bool {
+  any event in events {
+    event.action is :publish(_, published) and published == checksum
+  }
+}
+
+pub proof fn listed_was_published(events: [Event], id: FileId) {
+  claim every position in 0..=events.size {
+    if entry_at(events, position, id) is some(entry) { has_checksum(events, entry.checksum) }
+  }
+}
+
 pub Event is Shown {
   fn text(self) -> Text {
     match @action {

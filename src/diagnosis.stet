@@ -1,0 +1,124 @@
+// Separates what delay explains from what it can't.
+import ./fit { Fit, agrees, explained_at, is_copy_at }
+import ./journal { Event, entry_at, has_checksum }
+import ./listing { Entry, FileId, Listing }
+import ./registry { Registry }
+import ./spans { Span }
+
+pub type Verdict = current | behind | broken
+
+pub type Cause =
+  | foreign  // The registry never listed this.
+  | stale    // It was correct before the mirror's position, so an event was skipped.
+  | ahead    // It's only correct after the mirror's position.
+
+// A file that isn't as it should be at the mirror's position. `held` is none if the mirror lacks
+// it, and `spans` are the positions at which that would be correct.
+pub data Fault { id: FileId, held: Entry?, spans: List<Span>, cause: Cause }
+
+pub data Diagnosis { verdict: Verdict, fit: Fit, faults: List<Fault> }
+
+spec fn ever_agrees(events: [Event], mirror: Listing, until: Int, id: FileId) -> Bool {
+  any at in 0..=until { agrees(events, mirror, at, id) }
+}
+
+spec fn is_justified(events: [Event], mirror: Listing, position: Int, fault: Fault) -> Bool {
+  not agrees(events, mirror, position, fault.id)
+    and (fault.cause is :foreign) == not ever_agrees(events, mirror, events.size, fault.id)
+    and (fault.cause is :stale) == ever_agrees(events, mirror, position, fault.id)
+}
+
+fn fault_of(registry: Registry, mirror: Listing, position: Size, id: FileId) -> Fault? {
+  spec events = registry.events
+  require position <= registry.head()
+  claim (result is none) == agrees(events, mirror, position, id)
+  claim if result is some(fault) {
+    fault.id == id and is_justified(events, mirror, position, fault)
+  }
+
+  held = mirror.get(id)
+  spans = registry.spans_of(id, held)
+  prove every at in 0..=events.size {
+    agrees(events, mirror, at, id) == any span in spans { span.has(at) }
+  }
+
+  prove every span in spans { agrees(events, mirror, span.first, id) }
+  if spans.any(span => span.has(position)) { return none }
+
+  cause: Cause = if spans.is_empty() {
+    :foreign
+  } else if spans.any(span => span.first < position) {
+    :stale
+  } else {
+    :ahead
+  }
+
+  Fault { id, held, spans, cause }
+}
+
+fn faults_at(registry: Registry, mirror: Listing, position: Size) -> List<Fault> {
+  spec events = registry.events
+  require position <= registry.head()
+  claim every fault in result { is_justified(events, mirror, position, fault) }
+  claim every id: FileId {
+    agrees(events, mirror, position, id) or any fault in result { fault.id == id }
+  }
+
+  var faults = List<Fault>()
+  ids = mirror.keys() + fit.absent_files(registry, mirror)
+  for index, id in ids {
+    invariant every fault in faults { is_justified(events, mirror, position, fault) }
+    invariant every done in ids[..index] {
+      agrees(events, mirror, position, done) or any fault in faults { fault.id == done }
+    }
+
+    if fault_of(registry, mirror, position, id) is some(fault) { faults.push(fault) }
+  }
+
+  faults.sorted_by(fault => fault.id)
+}
+
+pub fn diagnose(registry: Registry, mirror: Listing) -> Diagnosis {
+  spec events = registry.events
+
+  // A faithful copy of any state is never called broken, and anything else is.
+  claim (result.verdict is not :broken)
+    == any at in 0..=events.size { is_copy_at(events, mirror, at) }
+  claim (result.verdict is :current) == is_copy_at(events, mirror, events.size)
+  claim (result.verdict is :broken) == (result.faults.size > 0)
+
+  // A file whose checksum never appeared in the journal is always flagged.
+  claim every id, entry in mirror {
+    has_checksum(events, entry.checksum)
+      or any fault in result.faults { fault.id == id and fault.cause is :foreign }
+  }
+
+  // The faults are just the files that are wrong at a position that no other one beats.
+  claim result.fit.position <= events.size
+  claim every at in 0..=events.size {
+    explained_at(events, mirror, at) <= explained_at(events, mirror, result.fit.position)
+  }
+
+  claim every fault in result.faults { is_justified(events, mirror, result.fit.position, fault) }
+  claim every id: FileId {
+    agrees(events, mirror, result.fit.position, id) or any fault in result.faults { fault.id == id }
+  }
+
+  best = fit.best(registry, mirror)
+  faults = faults_at(registry, mirror, best.position)
+  verdict: Verdict = if not faults.is_empty() {
+    :broken
+  } else if best.position < registry.head() {
+    :behind
+  } else {
+    :current
+  }
+
+  prove every id, entry in mirror {
+    has_checksum(events, entry.checksum) or not ever_agrees(events, mirror, events.size, id)
+  } by {
+    journal.listed_was_published(events, id)
+  }
+
+  Diagnosis { verdict, fit: best, faults }
+}
