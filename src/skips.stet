@@ -1,0 +1,94 @@
+// Groups the events that a mirror missed into runs.
+//
+// A listing only shows the events that had the last word on a file: its last publication or
+// removal, and the last withdrawal or restoration after that. Each of those was plainly missed or
+// may have been applied. The rest left no trace either way, so a run carries on across them.
+import ./journal { Event }
+import ./listing { Entry, Listing }
+import ./registry { Registry }
+import ./timeline { Change }
+
+// The positions of the events that were plainly missed, with none between that was plainly applied.
+pub type Run = List<Size> where it.size > 0
+
+// What the listing says about one event.
+type Clue =
+  | no_trace
+  | missed
+  // The mirror has what the event left, and the registry had something else from this position
+  // until the event. Skipping all the way from before that would look the same as applying it.
+  | matches(differed_since: Size)
+
+// An event that removes a package leaves a clue in each of its files. This keeps the strongest.
+fn note(edit clues: [Clue], change: Change, clue: Clue) {
+  clues[change.position] = match (clues[change.position], clue) {
+    (:missed, _) => :missed
+    (:matches(a), :matches(b)) => :matches(min(a, b))
+    else => clue
+  }
+}
+
+// The position since which the file had failed the test, just before the change at `index`.
+fn differed_since(changes: [Change], index: Size, is_same: fn(Entry?) -> Bool) -> Size {
+  if changes[..index].find_last_where(change => is_same(change.entry)) is some(last) {
+    return changes[last + 1].position
+  }
+
+  if is_same(none) { changes[0].position } else { 0 }
+}
+
+fn sets_contents(event: Event) -> Bool {
+  match event.action {
+    :publish(_, _) | :remove(_) | :remove_package(_) => true
+    :withdraw(_) | :restore(_) => false
+  }
+}
+
+fn note_file(edit clues: [Clue], events: [Event], changes: [Change], held: Entry?) {
+  contents =
+    changes.find_last_where(change => sets_contents(events[change.position - 1])) else return
+  if changes[contents].entry?.checksum != held?.checksum {
+    return note(edit clues, changes[contents], :missed)
+  }
+
+  since = differed_since(changes, contents, entry => entry?.checksum == held?.checksum)
+  note(edit clues, changes[contents], :matches(since))
+
+  last = changes.size - 1
+  if changes[last].entry != held { return note(edit clues, changes[last], :missed) }
+  note(edit clues, changes[last], :matches(differed_since(changes, last, entry => entry == held)))
+}
+
+fn clues_up_to(registry: Registry, mirror: Listing, position: Size) -> List<Clue> {
+  var clues = List.filled(position + 1, Clue.no_trace)
+  for id, timeline in registry.timelines {
+    // A file that's foreign or ahead didn't come from these events, so it says nothing about them.
+    held = mirror.get(id)
+    if not timeline.spans_of(held, registry.head()).any(span => span.first <= position) { continue }
+
+    count = timeline.changes.partition_point(change => change.position <= position)
+    note_file(edit clues, registry.events, timeline.changes[..count], held)
+  }
+
+  clues
+}
+
+// The runs that a mirror skipped on its way to `position`, in order.
+pub fn runs(registry: Registry, mirror: Listing, position: Size) -> List<Run> {
+  require position <= registry.head()
+
+  var found = List<Run>(), open = List<Size>(), last_applied = 0
+  for at, clue in clues_up_to(registry, mirror, position) {
+    match clue {
+      :missed => open.push(at)
+      :matches(since) if since <= last_applied => {
+        last_applied = at
+        if not open.is_empty() { found.push(open.take()) }
+      }
+      :matches(_) | :no_trace => {}
+    }
+  }
+
+  if not open.is_empty() { found.push(open) }
+  found
+}

@@ -1,0 +1,52 @@
+import ./registry
+import ./samples { events_of, listing_of }
+
+// Numbers the actions from 1, and finds the runs for a mirror that has reached the last of them.
+fn runs_of(actions: Str, mirror: Str) -> Text {
+  var journal = ""
+  for index, action in actions.split(',').list() { journal.add("{index + 1} {action}\n") }
+  history = registry.replay(events_of(journal))
+  "{runs(history, listing_of(mirror), history.head())}"
+}
+
+test "an applied event ends a run" {
+  expect runs_of("publish p 1 a, publish p 2 b, publish p 3 c, publish p 4 d", "p 3 c")
+    == "[[1, 2], [4]]"
+}
+
+test "each kind of event can be missed" {
+  actions = """
+    publish p 1 a, publish p 2 b, publish p 3 c, publish q 1 d, publish q 2 e, withdraw p 2,
+    withdraw p 1, restore p 2, remove p 3, remove-package q, publish p 4 f
+    """
+  expect runs_of(actions.replace("\n", " "), "p 1 a\np 2 b withdrawn\np 3 c\nq 1 d\nq 2 e")
+    == "[[7, 8, 9, 10, 11]]"
+}
+
+test "a run carries on across events that undo each other" {
+  between = each("publish q 1 x, remove q 1", "withdraw p 1, restore p 1")
+  expect runs_of("publish p 1 a, publish p 2 b, {between}, publish p 3 c", "p 1 a") == "[[2, 5]]"
+}
+
+test "a removal that was applied ends a run" {
+  actions = "publish p 1 a, publish p 2 b, publish p 3 c, remove p 1, publish p 4 d"
+  expect runs_of(actions, "p 2 b") == "[[3], [5]]"
+}
+
+test "a publication that was applied ends a run, though the file was withdrawn later" {
+  actions = "publish p 1 a, publish p 2 b, publish p 3 c, withdraw p 2"
+  expect runs_of(actions, "p 2 b withdrawn") == "[[1], [3]]"
+}
+
+test "a withdrawal isn't blamed if the mirror never had the file" {
+  expect runs_of("publish p 1 a, publish p 2 b, withdraw p 1", "p 2 b") == "[[1]]"
+}
+
+test "a package that was only partly removed counts as missed" {
+  expect runs_of("publish p 1 a, publish p 2 b, remove-package p", each("p 1 a", "p 2 b"))
+    == "[[3]]"
+}
+
+test "a foreign file isn't blamed on an event" {
+  expect runs_of("publish p 1 a, publish p 2 b", "p 1 f\np 2 b") == "[]"
+}
