@@ -2,10 +2,11 @@
 import cli
 import io
 import system
+import ./diagnosis { Verdict }
 import ./journal { Event }
 import ./listing { Listing }
 import ./registry { Registry }
-import ./repairs
+import ./report
 import ./words
 
 // Compares a mirror's listing with the registry's journal.
@@ -53,12 +54,19 @@ fn read_listing(path: Path?) -> Listing {
   mirror
 }
 
+// Every mirror lags a little, so that isn't an error.
+table exit_code(verdict: Verdict) -> u8 {
+  :current or :behind => 0
+  :broken             => 1
+}
+
 fn run(options: Options) -> u8 {
   history = read_journal(options.journal)
   mirror = read_listing(options.listing.path())
-  output = repairs.plan(history, mirror).map(repair => "{repair}\n").join("")
+  found = diagnosis.diagnose(history, mirror)
+  output = report.full(history, mirror, found)
   io.write_stdout(output) catch e { fail Failure.write_failed("the output is incomplete: {e}") }
-  0
+  exit_code(found.verdict)
 }
 
 fn main() -> u8 {

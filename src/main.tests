@@ -5,15 +5,100 @@ fn with_files(journal: Str, mirror: Str, scene: fn()) {
   scenarios.run(main, autostart: false, files: [("journal", journal), ("mirror", mirror)], scene)
 }
 
+fn printed(exit_code: u8, lines: Str) -> CommandResult {
+  CommandResult { exit_code, stdout: "{lines}\n" }
+}
+
 fn refused(message: Str) -> CommandResult {
   CommandResult { exit_code: 2, stderr: "mirrorcheck: {message}\n" }
 }
 
 test "the listing comes from a file or from standard input" with scenarios {
   with_files("1 publish pad 1 aa\r\n2 publish pad 2 bb", "pad 1 aa\r\n", () => {
-    expected = CommandResult { stdout: "fetch pad 2 bb\n" }
+    expected = printed(0, """
+      BEHIND: the mirror is a faithful copy of a past state.
+      Position: 1, which explains 1 of 1 entry.
+      Lag: 1 event (2), which alone leaves 1 file out of date.
+
+      Repairs:
+        fetch pad 2 bb
+      """)
     expect run_command("journal mirror") == expected
     expect run_command("journal -", input: "pad 1 aa") == expected
+  })
+}
+
+test "a current mirror needs no repairs" with scenarios {
+  with_files("5 publish pad 1 aa\n7 withdraw pad 1\n9 restore pad 1", "pad 1 AA", () => {
+    expect run_command("journal mirror") == printed(0, """
+      CURRENT: the mirror matches the registry.
+      Position: 9, which explains 1 of 1 entry. The earliest that fits as well is 5.
+      Lag: none.
+      """)
+  })
+}
+
+const example_journal = embed "../example/journal.txt"
+const example_mirror = embed "../example/mirror.txt"
+
+test "the example has lag, a skipped run and a foreign entry" with scenarios {
+  with_files(example_journal.utf8_lossy(), example_mirror.utf8_lossy(), () => {
+    expect run_command("journal mirror") == printed(1, """
+      BROKEN: delay can't explain 3 files.
+      Position: 110, which explains 4 of 6 entries.
+      Lag: 2 events (111-112), which alone leaves 2 files out of date.
+
+      Skipped runs of events:
+        104-107 (4 events, 2 plainly missed)
+          104 remove-package lef-pad
+          107 publish parser 2.1 c2c1
+
+      Files that those left wrong:
+        lef-pad 1.0 bad0: correct at 103
+        parser 2.1 is missing: correct at 0-106
+
+      Foreign entries:
+        zip 3.0 ffff: the journal never had this checksum
+
+      Repairs:
+        delete lef-pad 1.0
+        withdraw left-pad 1.1
+        fetch parser 2.1 c2c1
+        fetch parser 2.3 c2c3
+        fetch zip 3.0 d3d0
+      """)
+  })
+}
+
+test "says why an entry is foreign, and when one that's ahead is correct" with scenarios {
+  journal = """
+    10 publish p 1 a
+    20 publish p 2 b
+    30 publish p 3 c
+    40 remove-package p
+    50 publish q 1 d
+    60 withdraw q 1
+    70 restore q 1
+    """
+  with_files(journal, "p 1 a\np 2 b\np 3 c withdrawn\nq 1 d\nr 1 b", () => {
+    expect run_command("journal mirror") == printed(1, """
+      BROKEN: delay can't explain 3 files.
+      Position: 30, which explains 2 of 5 entries. The earliest that fits as well is 20.
+      Lag: 4 events (40-70), which alone leaves 2 files out of date.
+
+      Entries ahead of the position:
+        q 1 d: correct at 50, 70
+
+      Foreign entries:
+        p 3 c withdrawn: the file was never withdrawn with this checksum
+        r 1 b: this checksum belongs to p 2
+
+      Repairs:
+        delete p 1
+        delete p 2
+        delete p 3
+        delete r 1
+      """)
   })
 }
 

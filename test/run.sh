@@ -23,6 +23,10 @@ printf 'pad 1 aa\n' > behind
 expect_exit 0 "$PROGRAM" journal behind
 expect_text out 'fetch pad 2 bb'
 
+printf 'pad 1 ff\n' > broken
+expect_exit 1 "$PROGRAM" journal - < broken
+expect_text out 'pad 1 ff: the journal never had this checksum'
+
 expect_exit 2 "$PROGRAM" journal missing
 expect_text err 'no such file or folder'
 

@@ -1,0 +1,123 @@
+// Puts the findings into words. Positions are shown as the serials that the operator knows.
+import ./diagnosis { Cause, Diagnosis, Fault }
+import ./listing { Entry, FileId, Listing }
+import ./registry { Registry }
+import ./repairs { Repair }
+import ./skips
+import ./spans { Span }
+
+pub fn full(registry: Registry, mirror: Listing, found: Diagnosis) -> Text {
+  plan = repairs.plan(registry, mirror)
+  summary = [
+    verdict_line(found),
+    position_line(registry, mirror, found),
+    lag_line(registry, found, plan),
+  ]
+
+  as_lines(summary)
+    + section("Skipped runs of events", run_lines(registry, mirror, found))
+    + section("Files that those left wrong", fault_lines(registry, found.faults, :stale))
+    + section("Entries ahead of the position", fault_lines(registry, found.faults, :ahead))
+    + section("Foreign entries", foreign_lines(registry, found.faults))
+    + section("Repairs", plan.map(repair => "{repair}"))
+}
+
+fn as_lines(lines: [Text]) -> Text { lines.map(line => "{line}\n").join("") }
+
+fn section(title: Str, lines: [Text]) -> Text {
+  if lines.is_empty() { return "" }
+  "\n{title}:\n" + lines.map(line => "  {line}\n").join("")
+}
+
+fn serial_at(registry: Registry, position: Size) -> Int {
+  if position == 0 { 0 } else { registry.events[position - 1].serial }
+}
+
+fn span_text(registry: Registry, span: Span) -> Text {
+  first = serial_at(registry, span.first)
+  if span.first == span.last { "{first}" } else { "{first}-{serial_at(registry, span.last)}" }
+}
+
+fn verdict_line(found: Diagnosis) -> Text {
+  match found.verdict {
+    :current => "CURRENT: the mirror matches the registry."
+    :behind => "BEHIND: the mirror is a faithful copy of a past state."
+    :broken => "BROKEN: delay can't explain {found.faults.size.with_noun("file", "files")}."
+  }
+}
+
+fn position_line(registry: Registry, mirror: Listing, found: Diagnosis) -> Text {
+  fit = found.fit
+  var line = "Position: {serial_at(registry, fit.position)}, which explains "
+  line.add("{fit.explained.with_commas()} of {mirror.size.with_noun("entry", "entries")}.")
+  if fit.earliest < fit.position {
+    line.add(" The earliest that fits as well is {serial_at(registry, fit.earliest)}.")
+  }
+
+  line
+}
+
+fn lag_line(registry: Registry, found: Diagnosis, plan: [Repair]) -> Text {
+  position = found.fit.position
+  if position == registry.head() { return "Lag: none." }
+
+  faulty = Set.of(found.faults.map(fault => fault.id))
+  files = plan.count(repair => not faulty.has(repair.id)).with_noun("file", "files")
+  events = (registry.head() - position).with_noun("event", "events")
+  pending = span_text(registry, Span { first: position + 1, last: registry.head() })
+  "Lag: {events} ({pending}), which alone leaves {files} out of date."
+}
+
+fn run_lines(registry: Registry, mirror: Listing, found: Diagnosis) -> List<Text> {
+  var lines = List<Text>()
+  for run in skips.runs(registry, mirror, found.fit.position) {
+    span = Span { first: run[0], last: run[run.size - 1] }
+    events = (span.last - span.first + 1).with_noun("event", "events")
+    lines.push("{span_text(registry, span)} ({events}, {run.size.with_commas()} plainly missed)")
+    for position in run { lines.push("  {registry.events[position - 1]}") }
+  }
+
+  lines
+}
+
+fn when_correct(registry: Registry, id: FileId, held: Entry?, spans: [Span]) -> Text {
+  subject = if held is some(entry) { "{id} {entry}" } else { "{id} is missing" }
+  if spans.is_empty() { return "{subject}: never correct" }
+  "{subject}: correct at {spans.map(span => span_text(registry, span)).join(", ")}"
+}
+
+fn fault_lines(registry: Registry, faults: [Fault], cause: Cause) -> List<Text> {
+  faults
+    .filter(fault => fault.cause == cause)
+    .map(fault => when_correct(registry, fault.id, fault.held, fault.spans))
+}
+
+// For each of these checksums, the files that it was published as.
+fn owners_of(registry: Registry, checksums: [Text]) -> Map<Text, Set<FileId>> {
+  var owners = Map.of(checksums, checksum => (checksum, Set<FileId>()))
+  for event in registry.events {
+    :publish(id, checksum) = event.action else continue
+    if edit owners.get(checksum) is some(files) { files.add(id) }
+  }
+
+  owners
+}
+
+fn foreign_lines(registry: Registry, faults: [Fault]) -> List<Text> {
+  foreign = faults
+    .filter(fault => fault.cause is :foreign)
+    .map(
+      fault => (
+        fault.id,
+        fault.held else panic("lacking a file is correct at position 0, so never foreign"),
+      )
+    )
+  owners = owners_of(registry, foreign.map(((_, entry)) => entry.checksum))
+  foreign.map(((id, entry)) => "{id} {entry}: {why_foreign(id, owners[entry.checksum])}")
+}
+
+fn why_foreign(id: FileId, owners: Set<FileId>) -> Text {
+  if owners.is_empty() { return "the journal never had this checksum" }
+  if owners.has(id) { return "the file was never withdrawn with this checksum" }
+  "this checksum belongs to {owners.key_at(0)}"
+}
