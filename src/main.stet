@@ -11,11 +11,12 @@ import ./words
 
 // Compares a mirror's listing with the registry's journal.
 data Options {
-  journal: cli.File,        // the registry's journal
-  listing: cli.FileOrDash,  // the mirror's listing, or - for standard input
+  journal: cli.File,            // the registry's journal
+  listing: cli.FileOrDash,      // the mirror's listing, or - for standard input
+  show: report.View = :report,  // the report, just the repair list, or when each entry was correct
 }
 
-Options is cli.Cli { journal as "JOURNAL", listing as "LISTING" }
+Options is cli.Cli { journal as "JOURNAL", listing as "LISTING", show as "--show" }
 
 type Failure = bad_input(Text) | write_failed(Text)
 
@@ -64,7 +65,7 @@ fn run(options: Options) -> u8 {
   history = read_journal(options.journal)
   mirror = read_listing(options.listing.path())
   found = diagnosis.diagnose(history, mirror)
-  output = report.full(history, mirror, found)
+  output = report.render(options.show, history, mirror, found)
   io.write_stdout(output) catch e { fail Failure.write_failed("the output is incomplete: {e}") }
   exit_code(found.verdict)
 }

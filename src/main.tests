@@ -70,6 +70,26 @@ test "the example has lag, a skipped run and a foreign entry" with scenarios {
   })
 }
 
+test "the repair list or the spans can be printed alone, with the same exit code" with scenarios {
+  with_files(example_journal.utf8_lossy(), example_mirror.utf8_lossy(), () => {
+    expect run_command("journal mirror --show repairs") == printed(1, """
+      delete lef-pad 1.0
+      withdraw left-pad 1.1
+      fetch parser 2.1 c2c1
+      fetch parser 2.3 c2c3
+      fetch zip 3.0 d3d0
+      """)
+    expect run_command("journal mirror --show spans") == printed(1, """
+      lef-pad 1.0 bad0: correct at 103
+      left-pad 1.0 a1a0: correct at 101-112
+      left-pad 1.1 a1a1: correct at 108-110
+      parser 2.0 c2c0: correct at 102-104, 106-112
+      parser 2.2 c2c2: correct at 110-112
+      zip 3.0 ffff: never correct
+      """)
+  })
+}
+
 test "says why an entry is foreign, and when one that's ahead is correct" with scenarios {
   journal = """
     10 publish p 1 a

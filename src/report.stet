@@ -6,7 +6,21 @@ import ./repairs { Repair }
 import ./skips
 import ./spans { Span }
 
-pub fn full(registry: Registry, mirror: Listing, found: Diagnosis) -> Text {
+pub type View = report | repairs | spans
+
+pub fn render(view: View, registry: Registry, mirror: Listing, found: Diagnosis) -> Text {
+  match view {
+    :report => full(registry, mirror, found)
+    :repairs => as_lines(repairs.plan(registry, mirror).map(repair => "{repair}"))
+    :spans => as_lines(
+      mirror.keys()
+        .sorted()
+        .map(id => when_correct(registry, id, mirror[id], registry.spans_of(id, mirror[id])))
+    )
+  }
+}
+
+fn full(registry: Registry, mirror: Listing, found: Diagnosis) -> Text {
   plan = repairs.plan(registry, mirror)
   summary = [
     verdict_line(found),
