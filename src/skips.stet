@@ -45,8 +45,8 @@ fn sets_contents(event: Event) -> Bool {
 }
 
 fn note_file(edit clues: [Clue], events: [Event], changes: [Change], held: Entry?) {
-  contents =
-    changes.find_last_where(change => sets_contents(events[change.position - 1])) else return
+  contents = changes.find_last_where(change => sets_contents(events[change.position - 1]))
+    else panic("a timeline starts with a publication or a removal")
   if changes[contents].entry?.checksum != held?.checksum {
     return note(edit clues, changes[contents], :missed)
   }
@@ -59,15 +59,34 @@ fn note_file(edit clues: [Clue], events: [Event], changes: [Change], held: Entry
   note(edit clues, changes[last], :matches(differed_since(changes, last, entry => entry == held)))
 }
 
+// The position of each package's last removal.
+fn package_removals(events: [Event]) -> Map<Text, Size> {
+  var removals = Map<Text, Size>()
+  for index, event in events {
+    if event.action is :remove_package(package) { removals[package] = index + 1 }
+  }
+
+  removals
+}
+
 fn clues_up_to(registry: Registry, mirror: Listing, position: Size) -> List<Clue> {
   var clues = List.filled(position + 1, Clue.no_trace)
+  removals = package_removals(registry.events[..position])
   for id, timeline in registry.timelines {
     // A file that's foreign or ahead didn't come from these events, so it says nothing about them.
     held = mirror.get(id)
     if not timeline.spans_of(held, registry.head()).any(span => span.first <= position) { continue }
 
-    count = timeline.changes.partition_point(change => change.position <= position)
-    note_file(edit clues, registry.events, timeline.changes[..count], held)
+    var changes = timeline.changes.filter(change => change.position <= position)
+
+    // A timeline leaves out a package's removal if an earlier one already took the file. But a
+    // mirror that skipped the earlier one would lose the file to the later.
+    last = changes.last() else continue
+    if removals.get(id.package) is some(removal) and removal > last.position {
+      changes.push(Change { position: removal, entry: none })
+    }
+
+    note_file(edit clues, registry.events, changes, held)
   }
 
   clues

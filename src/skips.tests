@@ -50,3 +50,9 @@ test "a package that was only partly removed counts as missed" {
 test "a foreign file isn't blamed on an event" {
   expect runs_of("publish p 1 a, publish p 2 b", "p 1 f\np 2 b") == "[]"
 }
+
+test "a package's removal doesn't end a run if a later one would have done its work" {
+  actions = "publish q 1 a, publish p 1 b, publish p 2 c, remove-package q, publish p 3 d"
+  expect runs_of(actions, "p 1 b") == "[[3], [5]]"
+  expect runs_of("{actions}, remove-package q", "p 1 b") == "[[3, 5]]"
+}
