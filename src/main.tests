@@ -155,3 +155,17 @@ test "lost output has its own exit code" with scenarios {
     expect process.wait_for_exit(1m) == 3
   })
 }
+
+test "a damaged input gets a report or a refusal" (is_journal: Bool, position: u16, new_byte: u8?)
+    with scenarios {
+  var input = copy if is_journal { example_journal } else { example_mirror }
+  index = Int(position) % input.size
+  if new_byte is some(byte) { input[index] = byte } else { input.truncate(index) }
+  with_files(example_journal.utf8_lossy(), example_mirror.utf8_lossy(), () => {
+    scenarios.write_file(if is_journal { "journal" } else { "mirror" }, input)
+    outcome = run_command("journal mirror")
+    expect outcome.exit_code <= 2
+    expect outcome.stdout.is_empty() == (outcome.exit_code == 2)
+    expect outcome.stderr.is_empty() == (outcome.exit_code != 2)
+  })
+}

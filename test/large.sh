@@ -1,0 +1,55 @@
+#!/bin/sh
+# Runs the built program, $PROGRAM, on large inputs, in shapes that would make a quadratic step show.
+set -eu
+
+# Prints the report on the files journal and mirror, and checks its exit code.
+check() {
+  code=0
+  timeout 120 "$PROGRAM" journal mirror > out || code=$?
+  [ "$code" = "$1" ] || { echo "expected exit code $1, but got $code"; exit 1; }
+}
+
+expect_line() {
+  grep -qxF -- "$1" out || { echo "expected '$1', but got: $(head out)"; exit 1; }
+}
+
+# Half a million files. The mirror skipped ten, has one bad checksum and is 1,000 events behind.
+awk 'BEGIN {
+  for (i = 1; i <= 500000; i++) {
+    file = sprintf("p%d %d", i % 50000, i)
+    printf "%d publish %s %064d\n", i, file, i > "journal"
+    if (i <= 499000 && (i < 5000 || i > 5009)) printf "%s %064d\n", file, (i == 77 ? 0 : i) > "mirror"
+  }
+}'
+check 1
+expect_line "BROKEN: delay can't explain 11 files."
+expect_line 'Lag: 1,000 events (499001-500000), which alone leaves 1,000 files out of date.'
+expect_line '  5000-5009 (10 events, 10 plainly missed)'
+
+# Applies the repair list with other tools, and checks the mirror again.
+"$PROGRAM" journal mirror --show repairs > repairs || [ $? = 1 ]
+awk 'NR == FNR { sums[$2 " " $3] = $4; next }
+  !(($1 " " $2) in sums) { print }
+  END { for (file in sums) print file, sums[file] }' repairs mirror > repaired
+mv repaired mirror
+check 0
+expect_line 'CURRENT: the mirror matches the registry.'
+
+# One file that's withdrawn and restored again and again, and one package that keeps being removed.
+awk 'BEGIN {
+  print ++n, "publish flap 1 aa"
+  for (i = 1; i <= 100000; i++) {
+    print ++n, "withdraw flap 1"
+    print ++n, "restore flap 1"
+    print ++n, "publish spam", i, "bb"
+    print ++n, "remove-package spam"
+  }
+}' > journal
+echo 'flap 1 aa' > mirror
+check 0
+expect_line 'CURRENT: the mirror matches the registry.'
+
+# Every entry is foreign, and has a checksum that many files share.
+awk 'BEGIN { for (i = 1; i <= 100000; i++) print "other", i, "bb" }' > mirror
+check 1
+expect_line '  other 100000 bb: this checksum belongs to spam 1'
