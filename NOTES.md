@@ -20,3 +20,17 @@ SPEC.md is a brief, so these were decided here. The owner may want them otherwis
 4. No position explains more of the mirror's entries than the one that's reported.
 5. Applying the repair list gives exactly the registry's current listing.
 6. The repair list never brings back a removed file or package.
+
+## Other rules
+- A journal that withdraws or restores a file that isn't there, because it was removed or never
+  published, is refused.
+- Removing what isn't there, or repeating a withdrawal or a restoration, changes nothing.
+- Publishing a file that's already there replaces it, and clears its withdrawn mark.
+- A listing may repeat a line, but is refused if two lines disagree about a file.
+- A line that isn't UTF-8, or has a control character other than a tab, is refused. Blank lines are
+  passed over.
+- Hex checksums are compared and printed in lower case. Other checksums, and all names, have to match
+  exactly.
+- A file that the mirror has as it was both before and after its position counts as left wrong by a
+  skip, and not as ahead.
+- Repairs are listed with deletions first, and then by name.
