@@ -38,9 +38,6 @@ fn fault_of(registry: Registry, mirror: Listing, position: Size, id: FileId) -> 
 
   held = mirror.get(id)
   spans = registry.spans_of(id, held)
-  prove every at in 0..=events.size {
-    agrees(events, mirror, at, id) == any span in spans { span.has(at) }
-  }
 
   prove every span in spans { agrees(events, mirror, span.first, id) }
   if spans.any(span => span.has(position)) { return none }
@@ -67,7 +64,6 @@ fn faults_at(registry: Registry, mirror: Listing, position: Size) -> List<Fault>
   var faults = List<Fault>()
   ids = mirror.keys() + fit.absent_files(registry, mirror)
   for index, id in ids {
-    invariant every fault in faults { is_justified(events, mirror, position, fault) }
     invariant every done in ids[..index] {
       agrees(events, mirror, position, done) or any fault in faults { fault.id == done }
     }

@@ -35,7 +35,6 @@ fn agreement(registry: Registry, mirror: Listing, ids: [FileId]) -> List<Int> {
 
   var correct = List<Span>()
   for index, id in ids {
-    invariant every span in correct { span.last <= events.size }
     invariant every at in 0..=events.size {
       covering(correct, at) == agreeing(events, mirror, at, ids[..index])
     }
@@ -98,22 +97,7 @@ pub fn best(registry: Registry, mirror: Listing) -> Fit {
   prove every at in 0..=events.size {
     is_copy_at(events, mirror, at)
       == (explained[at] == mirror.size and rightly_absent[at] == absent.size)
-  } by {
-    copy_agrees_on_all(registry, mirror, absent, at)
   }
 
   Fit { position, earliest, explained: explained[position] }
-}
-
-proof fn copy_agrees_on_all(registry: Registry, mirror: Listing, absent: [FileId], at: Int) {
-  spec events = registry.events
-
-  require 0 <= at <= registry.events.size
-  require every id: FileId {
-    absent.has(id) == (registry.timelines.has(id) and not mirror.has(id))
-  }
-
-  claim is_copy_at(events, mirror, at)
-    == (explained_at(events, mirror, at) == mirror.size
-      and agreeing(events, mirror, at, absent) == absent.size)
 }

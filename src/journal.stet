@@ -47,25 +47,6 @@ pub spec fn stays_removed(events: [Event], id: FileId) -> Bool {
 
 pub proof fn removed_is_absent(events: [Event], id: FileId) {
   claim if stays_removed(events, id) { entry_at(events, events.size, id) is none }
-
-  prove every index in 0..events.size {
-    if removes(events[index], id)
-        and every later in index + 1..events.size { not publishes(events[later], id) } {
-      entry_at(events, events.size, id) is none
-    }
-  } by {
-    absent_until_published(events, id, index + 1, events.size)
-  }
-}
-
-proof fn absent_until_published(events: [Event], id: FileId, from: Int, to: Int) {
-  require 0 <= from <= to <= events.size
-  claim if entry_at(events, from, id) is none
-      and every index in from..to { not publishes(events[index], id) } {
-    entry_at(events, to, id) is none
-  }
-
-  if from < to { absent_until_published(events, id, from, to - 1) }
 }
 
 pub spec fn has_checksum(events: [Event], checksum: Str) -> Bool {

@@ -95,10 +95,7 @@ fn record_removals(edit timelines: Timelines, package: Str, names: [Text], posit
   claim ends_by(timelines, position)
   claim are_removed(timelines, old timelines, package, names, position)
 
-  for index, name in names {
-    invariant ends_by(timelines, position)
-    invariant are_removed(timelines, old timelines, package, names[..index], position)
-
+  for name in names {
     record(edit timelines, FileId { package, name }, position, none)
   }
 }

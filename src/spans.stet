@@ -18,7 +18,6 @@ pub fn coverage(spans: [Span], head: Size) -> List<Int> {
 
   var steps = List.filled(head + 2, 0)
   for index, span in spans {
-    invariant steps.size == head + 2
     invariant every position in 0..=head {
       steps[position] == covering(spans[..index], position) - covering(spans[..index], position - 1)
     }
@@ -30,7 +29,6 @@ pub fn coverage(spans: [Span], head: Size) -> List<Int> {
   var counts = List<Int>(), count = 0
   for position in 0..head + 1 {
     invariant counts.size == position and count == covering(spans, position - 1)
-    invariant every earlier in 0..position { counts[earlier] == covering(spans, earlier) }
 
     count += steps[position]
     counts.push(count)

@@ -56,13 +56,11 @@ pub fn Timeline.spans_of(self, wanted: Entry?, head: Size) -> List<Span> {
   for index, change in @changes {
     invariant since <= head
       and (index == 0 and since == 0 or index > 0 and since <= @changes[index - 1].position)
-    invariant every span in found { span.last <= head }
     invariant every at in since..=head { entry_in(@changes[..index], at) == current }
     invariant every at in 0..=head {
       covering(found, at) == Int(at < since and entry_in(@changes[..index], at) == wanted)
     }
 
-    prove @changes[..index + 1][..index] == @changes[..index]
     if change.entry == current { continue }
     if current == wanted and since < change.position {
       found.push(Span { first: since, last: change.position - 1 })
