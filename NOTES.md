@@ -29,8 +29,9 @@ SPEC.md is a brief, so these were decided here. The owner may want them otherwis
 - A listing may repeat a line, but is refused if two lines disagree about a file.
 - A line that isn't UTF-8, or has a control character other than a tab, is refused. Blank lines are
   passed over.
-- Hex checksums are compared and printed in lower case. Other checksums, and all names, have to match
-  exactly.
+- Hex checksums are compared and printed in lower case, along with any prefix such as `SHA256:`. A
+  checksum is hex if what follows its last colon, or all of it if it has none, is one or more hex
+  digits. Other checksums, and all names, have to match exactly.
 - A file that the mirror has as it was both before and after its position counts as left wrong by a
   skip, and not as ahead.
 - Repairs are listed with deletions first, and then by name.

@@ -122,6 +122,24 @@ test "says why an entry is foreign, and when one that's ahead is correct" with s
   })
 }
 
+test "only the case of a hex checksum is ignored" with scenarios {
+  (published, held, is_same) = each(
+    ("ab12", "AB12", true),
+    ("SHA256:Ab12", "sha256:aB12", true),
+    ("Zm9v:", "Zm9v:", true),
+    ("Zm9v:", "zm9v:", false),
+    ("Zm9v", "zm9v", false),
+    ("AB:Zm9v", "ab:Zm9v", false),
+    ("sha256:ab12", "ab12", false),
+    ("0ab12", "ab12", false),
+  )
+  with_files("1 publish pad 1 {published}", "pad 1 {held}", () => {
+    outcome = run_command("journal mirror")
+    expect outcome.exit_code == if is_same { 0 } else { 1 }
+    expect outcome.stdout.contains("pad 1 {held}: the journal never had this checksum") != is_same
+  })
+}
+
 test "a bad line is refused, with its file and number" with scenarios {
   with_files("1 publish pad 1 aa\n", "\npad 1\n", () => {
     expect run_command("journal mirror")

@@ -16,12 +16,33 @@ pub fn of(line: [u8]) -> List<Str> {
   text.words().list()
 }
 
+// One or more hex digits, alone or after a prefix such as "sha256:".
+pub spec fn is_hex(word: [u8]) -> Bool {
+  any start in 0..word.size {
+    (start == 0 or word[start - 1] == ':')
+      and every at in start..word.size { word[at] is '0'..='9' | 'a'..='f' | 'A'..='F' }
+  }
+}
+
 // Tools disagree on the case of hex digits, but case matters in base64. So only a digest that's all
 // hex is put in lower case, along with any prefix such as "sha256:".
 pub fn checksum(word: Str) -> Text {
+  claim result == if is_hex(word) { word.lower_ascii() } else { word }
+
   (before, after) = word.cut_last(':')
   digest = after else before
-  if digest.bytes.all(byte => byte.to_digit(16) is not none) { word.lower_ascii() } else { word }
+  if not digest.is_empty() and digest.bytes.all(byte => byte.to_digit(16) is not none) {
+    word.lower_ascii()
+  } else {
+    word
+  }
+}
+
+// A mirror's bad checksum can't pass for a good one that's spelled otherwise, except by the case of
+// a hex one.
+pub proof fn checksums_stay_apart(a: Str, b: Str) {
+  claim (checksum(a) == checksum(b))
+    == (a == b or is_hex(a) and is_hex(b) and a.lower_ascii() == b.lower_ascii())
 }
 
 expect of(" a\tb  c ") == ["a", "b", "c"]
@@ -33,3 +54,5 @@ expect of("a\u{202e}b") fails Problem.unsafe_to_print
 expect checksum("AB12") == "ab12"
 expect checksum("SHA256:AB12") == "sha256:ab12"
 expect checksum("sha512-Zm9vYg==") == "sha512-Zm9vYg=="
+expect checksum("Zm9v:") == "Zm9v:"
+expect checksum("AB:Zm9v") == "AB:Zm9v"
