@@ -1,5 +1,5 @@
 // The registry's journal, and what it means. Each line is a serial number and an action.
-import ./listing { Entry, FileId }
+import ./listing { Entry, FileId, is_named }
 import ./words
 
 pub type Action =
@@ -104,7 +104,49 @@ fn parse_action(verb: Str, operands: [Str]) -> Action {
   }
 }
 
+// These are the words of the action.
+spec fn spells(parts: [List<u8>], action: Action) -> Bool {
+  match action {
+    :publish(id, checksum) => parts.size == 4
+      and begins_with(parts, "publish", id)
+      and checksum.bytes == words.normalized(parts[3])
+    :withdraw(id) => parts.size == 3 and begins_with(parts, "withdraw", id)
+    :restore(id) => parts.size == 3 and begins_with(parts, "restore", id)
+    :remove(id) => parts.size == 3 and begins_with(parts, "remove", id)
+    :remove_package(package) =>
+      parts.size == 2 and parts[0] == "remove-package".bytes and parts[1] == package.bytes
+  }
+}
+
+spec fn begins_with(parts: [List<u8>], verb: Str, id: FileId) -> Bool {
+  parts.size >= 3 and parts[0] == verb.bytes and is_named(id, parts[1], parts[2])
+}
+
+// The line spells the event, whose serial is positive and above the last one.
+spec fn is_next(events: [Event], line: [u8], event: Event) -> Bool {
+  parts = line.word_list()
+  words.is_printable(line)
+    and not parts.is_empty()
+    and parsed_int(parts[0]) == event.serial
+    and event.serial > max(events.last()?.serial else 0, 0)
+    and spells(parts[1..], event.action)
+}
+
 pub fn add_line(edit events: List<Event>, line: [u8]) {
+  // Each line that isn't blank adds just the event that it spells, or is refused.
+  claim if fails or line.word_list().is_empty() {
+    events == old events
+  } else {
+    events.last() is some(event)
+      and events == old events + [event]
+      and is_next(old events, line, event)
+  }
+
+  // A good line is never refused.
+  claim every event: Event {
+    if is_next(old events, line, event) { succeeds }
+  }
+
   parts = words.of(line)
   first = parts.first() else return
   serial = first.to_int() else fail Problem.bad_serial

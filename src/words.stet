@@ -5,11 +5,25 @@ pub table Problem | message: Str {
   unsafe_to_print | "the line has a control character"
 }
 
+spec fn is_safe(text: Str) -> Bool {
+  every char in text.chars { char == '\t' or not char.is_unsafe_to_print() }
+}
+
+pub spec fn is_printable(line: [u8]) -> Bool { line.utf8() is some(text) and is_safe(text) }
+
 // The words end up in a report on the operator's terminal, and a mirror isn't trusted, so a line
 // with anything that could move the cursor or hide text is refused.
 pub fn of(line: [u8]) -> List<Str> {
+  claim succeeds == is_printable(line)
+  claim if succeeds {
+    result.size == line.word_list().size
+      and every index, word in result { word.bytes == line.word_list()[index] }
+  }
+
   text = line.utf8() else fail Problem.not_utf8
   for char in text.chars {
+    invariant is_safe(text) == is_safe(_rest)
+
     if char != '\t' and char.is_unsafe_to_print() { fail Problem.unsafe_to_print }
   }
 
@@ -24,10 +38,15 @@ pub spec fn is_hex(word: [u8]) -> Bool {
   }
 }
 
+// What a word stands for as a checksum.
+pub spec fn normalized(word: [u8]) -> [u8] {
+  if is_hex(word) { word.map(byte => byte.lower_ascii()) } else { word }
+}
+
 // Tools disagree on the case of hex digits, but case matters in base64. So only a digest that's all
 // hex is put in lower case, along with any prefix such as "sha256:".
 pub fn checksum(word: Str) -> Text {
-  claim result == if is_hex(word) { word.lower_ascii() } else { word }
+  claim result.bytes == normalized(word)
 
   (before, after) = word.cut_last(':')
   digest = after else before
