@@ -51,14 +51,18 @@ fn apply(edit state: State, line: Str) -> Bool {
   true
 }
 
-// An event's serial is its position.
-type World { actions: List<Text>, states: List<State> }
+// Each step comes with the number of serials that are left unused before it.
+type History = List<(Step, u8)>
+
+// There's a serial and a state for each position, so `actions[i]` has `serials[i + 1]`.
+type World { actions: List<Text>, serials: List<Int>, states: List<State> }
 
 // Leaves out the steps that a journal may not have. src/registry.tests shows that they're refused.
-fn World.new(steps: [Step]) -> World {
-  var world = World { actions: [], states: [Map()] }, state: State = Map()
-  for step in steps {
+fn World.new(history: History) -> World {
+  var world = World { actions: [], serials: [0], states: [Map()] }, state: State = Map()
+  for (step, unused) in history {
     if not apply(edit state, step.line()) { continue }
+    world.serials.push(world.serials[world.head()] + unused + 1)
     world.actions.push(step.line())
     world.states.push(state)
   }
@@ -66,11 +70,16 @@ fn World.new(steps: [Step]) -> World {
   world
 }
 
-fn World.registry(self) -> registry.Registry {
-  var text = ""
-  for index, action in @actions { text.add("{index + 1} {action}\n") }
-  registry.replay(events_of(text))
-}
+fn World.head(self) -> Int { @actions.size }
+
+fn World.positions(self) -> List<Int> { List.filled_by(@states.size, at => at) }
+
+// The journal's line for the event that leads to a position.
+fn World.event(self, at: Int) -> Text { "{@serials[at]} {@actions[at - 1]}" }
+
+fn World.journal(self) -> Text { @positions()[1..].map(at => "{@event(at)}\n").join("") }
+
+fn World.registry(self) -> registry.Registry { registry.replay(events_of(@journal())) }
 
 fn as_listing(state: State) -> Text { state.map((file, entry) => "{file} {entry}\n").join("") }
 
@@ -87,23 +96,145 @@ fn World.damaged(self, stop: u8, damage: [Step]) -> State {
   state
 }
 
+// Every file that a step can name, in order.
+fn all_files() -> List<Text> {
+  Package.all.flat_map(package => Version.all.map(version => "{package.name} {version.name}"))
+}
+
+fn checksum_in(state: State, file: Str) -> Str? { (try state.get(file)).cut(' ').0 }
+
+// The entries that are correct at a position, and then the files that the mirror lacks there.
+fn World.score(self, mirror: State, at: Int) -> (Int, Int) {
+  (
+    mirror.count((file, entry) => @states[at].get(file) == entry),
+    -@states[at].count((file, _) => not mirror.has(file)),
+  )
+}
+
 fn World.best_position(self, mirror: State) -> Int {
-  List
-      .filled_by(@states.size, at => at)
-      .max_by(
-        at => (
-          mirror.count((file, entry) => @states[at].get(file) == entry),
-          -@states[at].count((file, _) => not mirror.has(file)),
-          at,
-        )
+  @positions().max_by(at => (@score(mirror, at), at)) else panic("there's always position 0")
+}
+
+fn World.correct_at(self, mirror: State, file: Str) -> List<Int> {
+  @positions().filter(at => @states[at].get(file) == mirror.get(file))
+}
+
+// "stale", "ahead" or "foreign", or none if the file is right at the position.
+fn World.cause(self, mirror: State, position: Int, file: Str) -> Str? {
+  correct = @correct_at(mirror, file)
+  if correct.has(position) { return none }
+  first = correct.first() else return "foreign"
+  if first < position { "stale" } else { "ahead" }
+}
+
+fn World.files_with(self, mirror: State, position: Int, cause: Str?) -> List<Text> {
+  all_files().filter(file => @cause(mirror, position, file) == cause)
+}
+
+fn World.range(self, first: Int, last: Int) -> Text {
+  if first == last { "{@serials[first]}" } else { "{@serials[first]}-{@serials[last]}" }
+}
+
+fn World.spans_line(self, mirror: State, file: Str) -> Text {
+  subject = "{file} {mirror.get(file) else "is missing"}"
+  correct = @correct_at(mirror, file)
+  if correct.is_empty() { return "{subject}: never correct" }
+  firsts = correct.filter(at => not correct.has(at - 1))
+  lasts = correct.filter(at => not correct.has(at + 1))
+  ranges = List.filled_by(firsts.size, index => @range(firsts[index], lasts[index]))
+  "{subject}: correct at {ranges.join(", ")}"
+}
+
+fn World.foreign_line(self, mirror: State, file: Str) -> Text {
+  owners = @states.flat_map(
+    state => all_files().filter(other => checksum_in(state, other) == checksum_in(mirror, file))
+  )
+  reason: Text = match owners.first() {
+    none => "the journal never had this checksum"
+    some(_) if owners.has(file) => "the file was never withdrawn with this checksum"
+    some(owner) => "this checksum belongs to {owner}"
+  }
+
+  "{file} {mirror[file]}: {reason}"
+}
+
+fn World.repairs(self, mirror: State) -> List<Text> {
+  current = @states[@head()]
+  var deletions = List<Text>(), others = List<Text>()
+  for file in all_files() {
+    if mirror.get(file) == current.get(file) { continue }
+    if not current.has(file) {
+      deletions.push("delete {file}")
+    } else if checksum_in(mirror, file) != checksum_in(current, file) {
+      others.push("fetch {file} {current[file]}")
+    } else {
+      others.push(
+        "{if current[file].ends_with("withdrawn") { "withdraw" } else { "restore" }} {file}"
       )
-    else panic("there's always position 0")
+    }
+  }
+
+  deletions + others
+}
+
+fn World.verdict_line(self, mirror: State, position: Int) -> Text {
+  if mirror == @states[@head()] { return "CURRENT: the mirror matches the registry." }
+  if @states.has(mirror) {
+    return "BEHIND: the mirror is a faithful copy of a past state."
+  }
+
+  wrong = all_files().count(file => mirror.get(file) != @states[position].get(file))
+  "BROKEN: delay can't explain {wrong.with_noun("file", "files")}."
+}
+
+fn World.position_line(self, mirror: State, position: Int) -> Text {
+  score = @score(mirror, position)
+  earliest = @positions().filter(at => @score(mirror, at) == score)[0]
+  line = "Position: {@serials[position]}, which explains {score.0} of "
+    + "{mirror.size.with_noun("entry", "entries")}."
+  if earliest == position { return line }
+  "{line} The earliest that fits as well is {@serials[earliest]}."
+}
+
+fn World.lag_line(self, mirror: State, position: Int) -> Text {
+  if position == @head() { return "Lag: none." }
+  outdated = @files_with(mirror, position, none)
+    .count(file => mirror.get(file) != @states[@head()].get(file))
+  "Lag: {(@head() - position).with_noun("event", "events")} ({@range(position + 1, @head())}), "
+    + "which alone leaves {outdated.with_noun("file", "files")} out of date."
+}
+
+fn lines_of(lines: [Text]) -> Text { lines.map(line => "{line}\n").join("") }
+
+// The report's paragraphs, apart from the one on skipped runs.
+fn World.report(self, mirror: State) -> Text {
+  position = @best_position(mirror)
+  var text = lines_of([
+    @verdict_line(mirror, position),
+    @position_line(mirror, position),
+    @lag_line(mirror, position),
+  ])
+  stale = @files_with(mirror, position, "stale")
+  ahead = @files_with(mirror, position, "ahead")
+  foreign = @files_with(mirror, position, "foreign")
+  for (title, lines) in [
+    ("Files that those left wrong", stale.map(file => @spans_line(mirror, file))),
+    ("Entries ahead of the position", ahead.map(file => @spans_line(mirror, file))),
+    ("Foreign entries", foreign.map(file => @foreign_line(mirror, file))),
+    ("Repairs", @repairs(mirror)),
+  ] {
+    if not lines.is_empty() {
+      text.add("\n{title}:\n" + lines_of(lines.map(line => "  {line}")))
+    }
+  }
+
+  text
 }
 
 test "a faithful copy of any state is behind or current, and nothing is flagged" (
-  steps: List<Step>,
+  history: History,
 ) {
-  world = World(steps)
+  world = World(history)
   for state in world.states {
     text = world.output(:report, state)
     expect text.starts_with(if state == world.states.last() { "CURRENT" } else { "BEHIND" })
@@ -111,45 +242,24 @@ test "a faithful copy of any state is behind or current, and nothing is flagged"
   }
 }
 
-test "the position and the faults are the model's" (
-  steps: List<Step>,
-  stop: u8,
-  damage: List<Step>,
-) {
-  world = World(steps)
+test "each view is the model's" (history: History, stop: u8, damage: List<Step>) {
+  world = World(history)
   mirror = world.damaged(stop, damage)
-  position = world.best_position(mirror)
-
-  var expected = List<Text>()
-  for package in Package.all {
-    for version in Version.all {
-      file = "{package.name} {version.name}"
-      if world.states[position].get(file) == mirror.get(file) { continue }
-      expected.push(match world.states.find_where(state => state.get(file) == mirror.get(file)) {
-        none => "{file} foreign"
-        some(at) => if at < position { "{file} stale" } else { "{file} ahead" }
-      })
-    }
-  }
-
-  found = diagnosis.diagnose(world.registry(), listing_of(as_listing(mirror)))
-  expect found.fit.position == position
-  expect found.faults.map(fault => "{fault.id} {fault.cause.name}") == expected
-
-  // Each fault reaches the report.
-  text = world.output(:report, mirror)
-  expect text.starts_with("BROKEN") == (expected.size > 0)
-  expect text.contains("\nPosition: {position},")
-  for fault in found.faults { expect text.contains("\n  {fault.id} ") }
+  paragraphs = world.output(:report, mirror).split_text("\n\n").list()
+  expect paragraphs.filter(text => not text.starts_with("Skipped runs")).join("\n\n")
+    == world.report(mirror)
+  expect world.output(:repairs, mirror) == lines_of(world.repairs(mirror))
+  expect world.output(:spans, mirror)
+    == lines_of(mirror.keys().sorted().map(file => world.spans_line(mirror, file)))
 }
 
 test "a checksum that the journal never had is flagged" (
-  steps: List<Step>,
+  history: History,
   stop: u8,
   package: Package,
   version: Version,
 ) {
-  world = World(steps)
+  world = World(history)
   var mirror = world.damaged(stop, [])
   file = "{package.name} {version.name}"
   mirror[file] = "f"
@@ -158,12 +268,12 @@ test "a checksum that the journal never had is flagged" (
 }
 
 test "the printed repairs lead to the current listing, and never through a removed file" (
-  steps: List<Step>,
+  history: History,
   stop: u8,
   damage: List<Step>,
 ) {
-  world = World(steps)
-  current = world.states[world.actions.size]
+  world = World(history)
+  current = world.states[world.head()]
   before = world.damaged(stop, damage)
   var mirror = copy before
   for line in world.output(:repairs, before).lines() {
@@ -174,8 +284,8 @@ test "the printed repairs lead to the current listing, and never through a remov
   expect mirror == current
 }
 
-test "only events that were skipped are blamed" (steps: List<Step>, from: u8, length: u8) {
-  world = World(steps)
+test "only events that were skipped are blamed" (history: History, from: u8, length: u8) {
+  world = World(history)
   first = 1 + Int(from) % world.states.size
   last = first + Int(length) % world.states.size
   var mirror: State = Map()
@@ -183,12 +293,12 @@ test "only events that were skipped are blamed" (steps: List<Step>, from: u8, le
     if not first <= index + 1 <= last { _ = apply(edit mirror, action) }
   }
 
-  runs = skips.runs(world.registry(), listing_of(as_listing(mirror)), world.actions.size)
+  runs = skips.runs(world.registry(), listing_of(as_listing(mirror)), world.head())
   expect runs.all(run => run.all(position => first <= position <= last))
   expect runs.size <= 1
 
   // There's a run just when some file was left stale.
-  current = world.states[world.actions.size]
+  current = world.states[world.head()]
   expect (runs.size == 1) == (mirror.keys() + current.keys()).any(
     file => mirror.get(file) != current.get(file)
       and world.states.any(state => state.get(file) == mirror.get(file))
