@@ -20,6 +20,8 @@ SPEC.md is a brief, so these were decided here. The owner may want them otherwis
 4. No position explains more of the mirror's entries than the one that's reported.
 5. Applying the repair list gives exactly the registry's current listing.
 6. The repair list never brings back a removed file or package.
+7. An event that the mirror applied is never called plainly missed, if the mirror applied some of the
+   journal's events in order and did nothing else.
 
 ## Other rules
 - A journal that withdraws or restores a file that isn't there, because it was removed or never
@@ -33,5 +35,5 @@ SPEC.md is a brief, so these were decided here. The owner may want them otherwis
   checksum is hex if what follows its last colon, or all of it if it has none, is one or more hex
   digits. Other checksums, and all names, have to match exactly.
 - A file that the mirror has as it was both before and after its position counts as left wrong by a
-  skip, and not as ahead.
+  skip, and not as ahead. But the event is only listed as one that may have been skipped.
 - Repairs are listed with deletions first, and then by name.

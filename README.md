@@ -57,8 +57,13 @@ leaves out look foreign, and the repair list deletes them.
 - **The position** is the serial after which the most of the mirror's entries were correct, or 0 for
   the start. A tie goes to the one at which the mirror lacks the fewest files, and then to the latest.
 - **Lag** is the events after the position.
-- **A skipped run** goes from one plainly missed event to another, with none between that was plainly
-  applied. Events that later ones undid leave no trace, so the real gap may be wider, or be several.
+- **A plainly missed event** had the last word, up to the position, on a file's checksum, mark or
+  presence. The mirror has something else, which the registry hasn't gone back to since.
+- **An event that may have been skipped** is the same, except that the registry did go back, after the
+  position. So the mirror either missed it, or applied a later event too.
+- **A skipped run** goes from one plainly missed event to another, and ends at an event that looks
+  applied. That's a guess at the gap, since events that later ones undid leave no trace. The real gap
+  may be wider, or be several, and one gap may show as several runs.
 - **An entry that's ahead** only became correct after the position.
 - **A foreign entry** was never correct: its checksum is unknown or another file's, or it's marked
   withdrawn and never was.

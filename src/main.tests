@@ -122,6 +122,38 @@ test "says why an entry is foreign, and when one that's ahead is correct" with s
   })
 }
 
+// This mirror may have missed only event 4, and applied both 1 and 5.
+test "an event that a later one may have undone isn't called plainly missed" with scenarios {
+  journal = """
+    1 publish p 1 a1
+    2 publish s 1 b1
+    3 publish s 2 b2
+    4 remove-package s
+    5 remove p 1
+    6 publish q 1 c1
+    """
+  with_files(journal, "s 1 b1\ns 2 b2\nq 1 c1", () => {
+    expect run_command("journal mirror") == printed(1, """
+      BROKEN: delay can't explain 2 files.
+      Position: 3, which explains 2 of 3 entries.
+      Lag: 3 events (4-6), which alone leaves 2 files out of date.
+
+      Events that may have been skipped:
+        1 publish p 1 a1
+
+      Files that those left wrong:
+        p 1 is missing: correct at 0, 5-6
+
+      Entries ahead of the position:
+        q 1 c1: correct at 6
+
+      Repairs:
+        delete s 1
+        delete s 2
+      """)
+  })
+}
+
 test "only the case of a hex checksum is ignored" with scenarios {
   (published, held, is_same) = each(
     ("ab12", "AB12", true),

@@ -206,7 +206,7 @@ fn World.lag_line(self, mirror: State, position: Int) -> Text {
 
 fn lines_of(lines: [Text]) -> Text { lines.map(line => "{line}\n").join("") }
 
-// The report's paragraphs, apart from the one on skipped runs.
+// The report's paragraphs, apart from those on skipped events.
 fn World.report(self, mirror: State) -> Text {
   position = @best_position(mirror)
   var text = lines_of([
@@ -246,7 +246,9 @@ test "each view is the model's" (history: History, stop: u8, damage: List<Step>)
   world = World(history)
   mirror = world.damaged(stop, damage)
   paragraphs = world.output(:report, mirror).split_text("\n\n").list()
-  expect paragraphs.filter(text => not text.starts_with("Skipped runs")).join("\n\n")
+  expect paragraphs
+      .filter(text => not text.lines()[0].lower_ascii().contains("skipped"))
+      .join("\n\n")
     == world.report(mirror)
   expect world.output(:repairs, mirror) == lines_of(world.repairs(mirror))
   expect world.output(:spans, mirror)
@@ -293,7 +295,7 @@ test "only events that were skipped are blamed" (history: History, from: u8, len
     if not first <= index + 1 <= last { _ = apply(edit mirror, action) }
   }
 
-  runs = skips.runs(world.registry(), listing_of(as_listing(mirror)), world.head())
+  runs = skips.find(world.registry(), listing_of(as_listing(mirror)), world.head()).runs
   expect runs.all(run => run.all(position => first <= position <= last))
   expect runs.size <= 1
 
@@ -303,4 +305,39 @@ test "only events that were skipped are blamed" (history: History, from: u8, len
     file => mirror.get(file) != current.get(file)
       and world.states.any(state => state.get(file) == mirror.get(file))
   )
+}
+
+// A mirror that applied just the events that lead to these positions.
+fn World.following(self, applied: [Int]) -> State {
+  var mirror: State = Map()
+  for at in applied { _ = apply(edit mirror, @actions[at - 1]) }
+  mirror
+}
+
+// The positions of the events in each run that a report prints.
+fn World.printed_runs(self, text: Str) -> List<List<Int>> {
+  var runs = List<List<Int>>()
+  paragraph = text.split_text("\n\n").first_where(part => part.starts_with("Skipped runs"))
+  for line in (paragraph else return []).lines()[1..] {
+    if not line.starts_with("    ") {
+      runs.push([])
+      continue
+    }
+
+    at = @positions()[1..].first_where(at => line.trim() == @event(at))
+    runs[runs.size - 1].push(at else panic("the journal has no such event: {line}"))
+  }
+
+  runs
+}
+
+// The positions that are skipped fall into any number of gaps, and all after the stop are lag.
+test "a report never calls an applied event plainly missed" (history: History, skipped: List<u8>) {
+  world = World(history)
+  for stop in world.positions() {
+    applied = world.positions()[1..stop + 1]
+      .filter(at => not skipped.any(number => Int(number) % world.states.size == at))
+    runs = world.printed_runs(world.output(:report, world.following(applied)))
+    expect runs.all(run => run.all(at => not applied.has(at)))
+  }
 }

@@ -141,3 +141,8 @@ pub fn Registry.spans_of(self, id: FileId, entry: Entry?) -> List<Span> {
   if @timelines.get(id) is some(timeline) { return timeline.spans_of(entry, @head()) }
   Timeline().spans_of(entry, @head())
 }
+
+// What the registry listed for the file at `position` and afterwards.
+pub fn Registry.entries_since(self, id: FileId, position: Size) -> List<Entry?> {
+  if @timelines.get(id) is some(timeline) { timeline.entries_since(position) } else { [none] }
+}

@@ -3,7 +3,7 @@ import ./diagnosis { Cause, Diagnosis, Fault }
 import ./listing { Entry, FileId, Listing }
 import ./registry { Registry }
 import ./repairs { Repair }
-import ./skips
+import ./skips { Run }
 import ./spans { Span }
 
 pub type View = report | repairs | spans
@@ -22,6 +22,7 @@ pub fn render(view: View, registry: Registry, mirror: Listing, found: Diagnosis)
 
 fn full(registry: Registry, mirror: Listing, found: Diagnosis) -> Text {
   plan = repairs.plan(registry, mirror)
+  skipped = skips.find(registry, mirror, found.fit.position)
   summary = [
     verdict_line(found),
     position_line(registry, mirror, found),
@@ -29,7 +30,8 @@ fn full(registry: Registry, mirror: Listing, found: Diagnosis) -> Text {
   ]
 
   as_lines(summary)
-    + section("Skipped runs of events", run_lines(registry, mirror, found))
+    + section("Skipped runs of events", run_lines(registry, skipped.runs))
+    + section("Events that may have been skipped", event_lines(registry, skipped.doubtful))
     + section("Files that those left wrong", fault_lines(registry, found.faults, :stale))
     + section("Entries ahead of the position", fault_lines(registry, found.faults, :ahead))
     + section("Foreign entries", foreign_lines(registry, found.faults))
@@ -82,13 +84,17 @@ fn lag_line(registry: Registry, found: Diagnosis, plan: [Repair]) -> Text {
   "Lag: {events} ({pending}), which alone leaves {files} out of date."
 }
 
-fn run_lines(registry: Registry, mirror: Listing, found: Diagnosis) -> List<Text> {
+fn event_lines(registry: Registry, positions: [Size]) -> List<Text> {
+  positions.map(position => "{registry.events[position - 1]}")
+}
+
+fn run_lines(registry: Registry, runs: [Run]) -> List<Text> {
   var lines = List<Text>()
-  for run in skips.runs(registry, mirror, found.fit.position) {
+  for run in runs {
     span = Span { first: run[0], last: run[run.size - 1] }
     events = (span.last - span.first + 1).with_noun("event", "events")
     lines.push("{span_text(registry, span)} ({events}, {run.size.with_commas()} plainly missed)")
-    for position in run { lines.push("  {registry.events[position - 1]}") }
+    for line in event_lines(registry, run) { lines.push("  {line}") }
   }
 
   lines

@@ -1,20 +1,27 @@
 // Groups the events that a mirror missed into runs.
 //
 // A listing only shows the events that had the last word on a file: its last publication or
-// removal, and the last withdrawal or restoration after that. Each of those was plainly missed or
-// may have been applied. The rest left no trace either way, so a run carries on across them.
+// removal, and the last withdrawal or restoration after that. Each of those was plainly missed, is
+// in doubt or may have been applied. The rest left no trace either way, so a run carries on across
+// them.
+import ./blame { sets_contents }
 import ./journal { Event }
-import ./listing { Entry, Listing }
+import ./listing { Entry, FileId, Listing }
 import ./registry { Registry }
 import ./timeline { Change }
 
 // The positions of the events that were plainly missed, with none between that was plainly applied.
 pub type Run = List<Size> where it.size > 0
 
+// A doubtful event isn't reflected in the listing, but the mirror may have applied it, and then
+// undone it by an event from after its position.
+pub data Skips { runs: List<Run>, doubtful: List<Size> }
+
 // What the listing says about one event.
 type Clue =
   | no_trace
   | missed
+  | doubtful
   // The mirror has what the event left, and the registry had something else from this position
   // until the event. Skipping all the way from before that would look the same as applying it.
   | matches(differed_since: Size)
@@ -22,7 +29,8 @@ type Clue =
 // An event that removes a package leaves a clue in each of its files. This keeps the strongest.
 fn note(edit clues: [Clue], change: Change, clue: Clue) {
   clues[change.position] = match (clues[change.position], clue) {
-    (:missed, _) => :missed
+    (:missed, _) | (_, :missed) => :missed
+    (:doubtful, _) => :doubtful
     (:matches(a), :matches(b)) => :matches(min(a, b))
     else => clue
   }
@@ -37,25 +45,27 @@ fn differed_since(changes: [Change], index: Size, is_same: fn(Entry?) -> Bool) -
   if is_same(none) { changes[0].position } else { 0 }
 }
 
-fn sets_contents(event: Event) -> Bool {
-  match event.action {
-    :publish(_, _) | :remove(_) | :remove_package(_) => true
-    :withdraw(_) | :restore(_) => false
-  }
+// The mirror doesn't have what this change left.
+fn note_mismatch(edit clues: [Clue], registry: Registry, id: FileId, change: Change, held: Entry?) {
+  is_missed = blame.is_plainly_missed(registry, change.position, id, held)
+  note(edit clues, change, if is_missed { :missed } else { :doubtful })
 }
 
-fn note_file(edit clues: [Clue], events: [Event], changes: [Change], held: Entry?) {
-  contents = changes.find_last_where(change => sets_contents(events[change.position - 1]))
+fn note_file(edit clues: [Clue], registry: Registry, id: FileId, changes: [Change], held: Entry?) {
+  contents = changes.find_last_where(change => sets_contents(registry.events[change.position - 1]))
     else panic("a timeline starts with a publication or a removal")
   if changes[contents].entry?.checksum != held?.checksum {
-    return note(edit clues, changes[contents], :missed)
+    return note_mismatch(edit clues, registry, id, changes[contents], held)
   }
 
   since = differed_since(changes, contents, entry => entry?.checksum == held?.checksum)
   note(edit clues, changes[contents], :matches(since))
 
   last = changes.size - 1
-  if changes[last].entry != held { return note(edit clues, changes[last], :missed) }
+  if changes[last].entry != held {
+    return note_mismatch(edit clues, registry, id, changes[last], held)
+  }
+
   note(edit clues, changes[last], :matches(differed_since(changes, last, entry => entry == held)))
 }
 
@@ -86,28 +96,29 @@ fn clues_up_to(registry: Registry, mirror: Listing, position: Size) -> List<Clue
       changes.push(Change { position: removal, entry: none })
     }
 
-    note_file(edit clues, registry.events, changes, held)
+    note_file(edit clues, registry, id, changes, held)
   }
 
   clues
 }
 
-// The runs that a mirror skipped on its way to `position`, in order.
-pub fn runs(registry: Registry, mirror: Listing, position: Size) -> List<Run> {
+// What a mirror skipped on its way to `position`, in order.
+pub fn find(registry: Registry, mirror: Listing, position: Size) -> Skips {
   require position <= registry.head()
 
-  var found = List<Run>(), open = List<Size>(), last_applied = 0
+  var runs = List<Run>(), open = List<Size>(), doubtful = List<Size>(), last_applied = 0
   for at, clue in clues_up_to(registry, mirror, position) {
     match clue {
       :missed => open.push(at)
+      :doubtful => doubtful.push(at)
       :matches(since) if since <= last_applied => {
         last_applied = at
-        if not open.is_empty() { found.push(open.take()) }
+        if not open.is_empty() { runs.push(open.take()) }
       }
       :matches(_) | :no_trace => {}
     }
   }
 
-  if not open.is_empty() { found.push(open) }
-  found
+  if not open.is_empty() { runs.push(open) }
+  Skips { runs, doubtful }
 }

@@ -1,13 +1,15 @@
 import ./registry
 import ./samples { events_of, listing_of }
 
-// Numbers the actions from 1, and finds the runs for a mirror that has reached the last of them.
-fn runs_of(actions: Str, mirror: Str) -> Text {
+// Numbers the actions from 1, and finds what a mirror skipped, if it's `lag` events from the last.
+fn skips_of(actions: Str, mirror: Str, lag: Size = 0) -> Skips {
   var journal = ""
   for index, action in actions.split(',').list() { journal.add("{index + 1} {action}\n") }
   history = registry.replay(events_of(journal))
-  "{runs(history, listing_of(mirror), history.head())}"
+  find(history, listing_of(mirror), history.head() - lag)
 }
+
+fn runs_of(actions: Str, mirror: Str) -> Text { "{skips_of(actions, mirror).runs}" }
 
 test "an applied event ends a run" {
   expect runs_of("publish p 1 a, publish p 2 b, publish p 3 c, publish p 4 d", "p 3 c")
@@ -55,4 +57,31 @@ test "a package's removal doesn't end a run if a later one would have done its w
   actions = "publish q 1 a, publish p 1 b, publish p 2 c, remove-package q, publish p 3 d"
   expect runs_of(actions, "p 1 b") == "[[3], [5]]"
   expect runs_of("{actions}, remove-package q", "p 1 b") == "[[3, 5]]"
+}
+
+test "an event is in doubt if one from after the position could have undone it" {
+  (actions, mirror) = each(
+    ("publish q 1 b, publish p 1 a, remove p 1", "q 1 b"),
+    ("publish q 1 b, publish p 1 a, remove-package p", "q 1 b"),
+    ("publish p 1 a, publish p 1 b, publish p 1 a", "p 1 a"),
+    ("publish p 1 a, remove p 1, publish p 1 a", "p 1 a"),
+    ("publish p 1 a, withdraw p 1, restore p 1", "p 1 a"),
+  )
+  expect skips_of(actions, mirror, lag: 1) == Skips { runs: [], doubtful: [2] }
+}
+
+test "an event can be in doubt though the file is never right again" {
+  actions = "publish p 1 a, withdraw p 1, publish p 1 b, publish p 1 a, publish p 1 c, withdraw p 1"
+  expect skips_of(actions, "p 1 a withdrawn", lag: 3) == Skips { runs: [], doubtful: [3] }
+}
+
+test "a later event that couldn't have undone it leaves no doubt" {
+  later = each("withdraw p 1", "publish p 1 c", "remove p 1", "publish p 2 a")
+  expect skips_of("publish p 1 a, publish p 1 b, {later}", "p 1 a", lag: 1)
+    == Skips { runs: [[2]], doubtful: [] }
+}
+
+test "one file is enough to show that a package's removal was missed" {
+  actions = "publish p 1 a, publish p 2 b, remove-package p, publish p {each("1 a", "2 b")}"
+  expect skips_of(actions, "p 1 a\np 2 b", lag: 1) == Skips { runs: [[3]], doubtful: [] }
 }
