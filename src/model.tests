@@ -204,9 +204,87 @@ fn World.lag_line(self, mirror: State, position: Int) -> Text {
     + "which alone leaves {outdated.with_noun("file", "files")} out of date."
 }
 
+// What a listing can show of a file: its checksum or absence, and then its mark.
+type Aspect = contents | mark
+
+fn Aspect.is_same(self, a: State, b: State, file: Str) -> Bool {
+  match self {
+    :contents => checksum_in(a, file) == checksum_in(b, file)
+    :mark => a.get(file) == b.get(file)
+  }
+}
+
+fn Aspect.is_set_by(self, action: Str, file: Str) -> Bool {
+  parts = action.words().list()
+  if parts[0] == "remove-package" { return file.starts_with("{parts[1]} ") }
+  file == "{parts[1]} {parts[2]}" and (self is :mark or not ["withdraw", "restore"].has(parts[0]))
+}
+
+// The event at `at` was the last to set this aspect of the file.
+data LastWord { at: Int, file: Text, aspect: Aspect }
+
+// Files that are foreign or ahead have none, and a mark doesn't count if the contents are wrong.
+fn World.last_words(self, mirror: State, position: Int) -> List<LastWord> {
+  var found = List<LastWord>()
+  for file in all_files() {
+    if not @correct_at(mirror, file).any(at => at <= position) { continue }
+    for aspect in Aspect.all {
+      at = @positions()[1..position + 1].last_where(at => aspect.is_set_by(@actions[at - 1], file))
+      found.push(LastWord { at: at else break, file, aspect })
+      if not aspect.is_same(@states[position], mirror, file) { break }
+    }
+  }
+
+  found
+}
+
+fn World.is_unreflected(self, mirror: State, word: LastWord) -> Bool {
+  not word.aspect.is_same(@states[word.at], mirror, word.file)
+}
+
+fn mark_in(state: State, file: Str) -> Bool? { (try state.get(file)).ends_with("withdrawn") }
+
+fn World.is_plainly_missed(self, mirror: State, word: LastWord) -> Bool {
+  later = @states[word.at..]
+  file = word.file
+  word.aspect is :contents
+      and later.all(state => checksum_in(state, file) != checksum_in(mirror, file))
+    or mirror.has(file) and later.all(state => mark_in(state, file) != mark_in(mirror, file))
+}
+
+// The mirror has what the event left, and the registry had something else from `since` until then.
+fn World.looks_applied(self, mirror: State, word: LastWord, since: Int) -> Bool {
+  @states[since..word.at].all(state => not word.aspect.is_same(state, mirror, word.file))
+}
+
+// The plainly missed events in runs, and the events that are in doubt.
+fn World.skips(self, mirror: State, position: Int) -> (List<List<Int>>, List<Int>) {
+  var runs: List<List<Int>> = [[]], doubtful = List<Int>(), last_applied = 0
+  last_words = @last_words(mirror, position)
+  for at in 1..=position {
+    here = last_words.filter(word => word.at == at)
+    unreflected = here.filter(word => @is_unreflected(mirror, word))
+    if unreflected.any(word => @is_plainly_missed(mirror, word)) {
+      runs[runs.size - 1].push(at)
+    } else if not unreflected.is_empty() {
+      doubtful.push(at)
+    } else if here.any(word => @looks_applied(mirror, word, last_applied)) {
+      last_applied = at
+      runs.push([])
+    }
+  }
+
+  (runs.filter(run => not run.is_empty()), doubtful)
+}
+
+fn World.run_lines(self, run: [Int]) -> List<Text> {
+  (first, last) = (run[0], run[run.size - 1])
+  events = (last - first + 1).with_noun("event", "events")
+  ["{@range(first, last)} ({events}, {run.size} plainly missed)"] + run.map(at => "  {@event(at)}")
+}
+
 fn lines_of(lines: [Text]) -> Text { lines.map(line => "{line}\n").join("") }
 
-// The report's paragraphs, apart from those on skipped events.
 fn World.report(self, mirror: State) -> Text {
   position = @best_position(mirror)
   var text = lines_of([
@@ -214,10 +292,13 @@ fn World.report(self, mirror: State) -> Text {
     @position_line(mirror, position),
     @lag_line(mirror, position),
   ])
+  (runs, doubtful) = @skips(mirror, position)
   stale = @files_with(mirror, position, "stale")
   ahead = @files_with(mirror, position, "ahead")
   foreign = @files_with(mirror, position, "foreign")
   for (title, lines) in [
+    ("Skipped runs of events", runs.flat_map(run => @run_lines(run))),
+    ("Events that may have been skipped", doubtful.map(at => @event(at))),
     ("Files that those left wrong", stale.map(file => @spans_line(mirror, file))),
     ("Entries ahead of the position", ahead.map(file => @spans_line(mirror, file))),
     ("Foreign entries", foreign.map(file => @foreign_line(mirror, file))),
@@ -245,11 +326,7 @@ test "a faithful copy of any state is behind or current, and nothing is flagged"
 test "each view is the model's" (history: History, stop: u8, damage: List<Step>) {
   world = World(history)
   mirror = world.damaged(stop, damage)
-  paragraphs = world.output(:report, mirror).split_text("\n\n").list()
-  expect paragraphs
-      .filter(text => not text.lines()[0].lower_ascii().contains("skipped"))
-      .join("\n\n")
-    == world.report(mirror)
+  expect world.output(:report, mirror) == world.report(mirror)
   expect world.output(:repairs, mirror) == lines_of(world.repairs(mirror))
   expect world.output(:spans, mirror)
     == lines_of(mirror.keys().sorted().map(file => world.spans_line(mirror, file)))
@@ -331,13 +408,34 @@ fn World.printed_runs(self, text: Str) -> List<List<Int>> {
   runs
 }
 
+// Checks the report against the model, and against what the mirror really did.
+fn World.check_follower(self, applied: [Int]) {
+  mirror = @following(applied)
+  text = @output(:report, mirror)
+  expect text == @report(mirror)
+  expect @printed_runs(text).all(run => run.all(at => not applied.has(at)))
+
+  // A stale file always has an event to account for it.
+  expect text.contains("\nFiles that those left wrong:")
+    == (text.contains("\nSkipped runs") or text.contains("\nEvents that may have been skipped"))
+}
+
 // The positions that are skipped fall into any number of gaps, and all after the stop are lag.
 test "a report never calls an applied event plainly missed" (history: History, skipped: List<u8>) {
   world = World(history)
   for stop in world.positions() {
-    applied = world.positions()[1..stop + 1]
-      .filter(at => not skipped.any(number => Int(number) % world.states.size == at))
-    runs = world.printed_runs(world.output(:report, world.following(applied)))
-    expect runs.all(run => run.all(at => not applied.has(at)))
+    world.check_follower(
+      world.positions()[1..stop + 1]
+        .filter(at => not skipped.any(number => Int(number) % world.states.size == at))
+    )
+  }
+}
+
+type ShortHistory = History where it.size <= 8
+
+test "the report is right for every choice of events from a short journal" (history: ShortHistory) {
+  world = World(history)
+  for choice in 0..1 << world.head() {
+    world.check_follower(world.positions()[1..].filter(at => ((choice >> (at - 1)) & 1) == 1))
   }
 }

@@ -8,7 +8,7 @@ pub data Change { position: Size, entry: Entry? }
 pub type Timeline { pub readonly changes: List<Change> = [] }
   claim every i in 0..@changes.size { @changes[i].position > 0 }
   claim every j in 0..@changes.size {
-    every i in 0..j { @changes[i].position <= @changes[j].position }
+    every i in 0..j { @changes[i].position < @changes[j].position }
   }
 
 pub spec fn entry_in(changes: [Change], position: Int) -> Entry? {
@@ -32,6 +32,8 @@ pub fn Timeline.record(edit self, position: Size, take entry: Entry?) {
     entry_in(@changes, at) == if at >= position { old entry } else { entry_in(old @changes, at) }
   }
 
+  // A package's removal reaches a file once for each time that it was published.
+  if @end() == position { _ = @changes.pop() }
   @changes.push(Change { position, entry })
 }
 
