@@ -1,7 +1,7 @@
 // Decides whether a listing leaves no doubt that the mirror missed an event.
-import ./journal { Event }
+import ./journal { Event, entry_at }
 import ./listing { Entry, FileId }
-import ./registry { Registry }
+import ./registry { Registry, marks_absent_file }
 
 pub fn sets_contents(event: Event) -> Bool {
   match event.action {
@@ -17,16 +17,106 @@ fn touches(event: Event, id: FileId) -> Bool {
   }
 }
 
+// What a mirror lists for a file, if of the events up to `position` it applied those that lead to
+// the positions in `applied`. It passes over a withdrawal or a restoration of a file that it lacks.
+spec fn entry_after(events: [Event], applied: [Int], position: Int, id: FileId) -> Entry? {
+  if position <= 0 or position > events.size { return none }
+  before = entry_after(events, applied, position - 1, id)
+  if not applied.has(position) { return before }
+  match events[position - 1].action {
+    :publish(file, checksum) if file == id => Entry { checksum }
+    :withdraw(file) if file == id => Entry { ..try before, is_withdrawn: true }
+    :restore(file) if file == id => Entry { ..try before, is_withdrawn: false }
+    :remove(file) if file == id => none
+    :remove_package(package) if package == id.package => none
+    else => before
+  }
+}
+
+// The event that leads to `position` is about this file, and no mirror that applied it would list
+// `held`, whichever other events it applied or skipped.
+pub spec fn rules_out(events: [Event], position: Int, id: FileId, held: Entry?) -> Bool {
+  1 <= position <= events.size and touches(events[position - 1], id) and every applied: List<Int> {
+    if applied.has(position) { entry_after(events, applied, events.size, id) != held }
+  }
+}
+
+proof fn contents_stay_other(
+  events: [Event],
+  applied: [Int],
+  position: Int,
+  until: Int,
+  id: FileId,
+  held: Entry?,
+) {
+  require 1 <= position <= until <= events.size, applied.has(position)
+  require touches(events[position - 1], id), sets_contents(events[position - 1])
+  require every at in position..=events.size {
+    entry_at(events, at, id)?.checksum != held?.checksum
+  }
+
+  claim entry_after(events, applied, until, id)?.checksum != held?.checksum
+
+  if until > position {
+    contents_stay_other(events, applied, position, until - 1, id, held)
+  }
+}
+
+proof fn mark_stays_other(
+  events: [Event],
+  applied: [Int],
+  position: Int,
+  until: Int,
+  id: FileId,
+  mark: Bool,
+) {
+  require 1 <= position <= until <= events.size, applied.has(position)
+  require touches(events[position - 1], id)
+  require every index in 0..events.size { not marks_absent_file(events, index) }
+  require every at in position..=events.size { entry_at(events, at, id)?.is_withdrawn != mark }
+  claim entry_after(events, applied, until, id)?.is_withdrawn != mark
+
+  prove not marks_absent_file(events, until - 1)
+
+  if until > position {
+    mark_stays_other(events, applied, position, until - 1, id, mark)
+  }
+}
+
 // The event that leads to `position` set the file's checksum or mark, and the registry hasn't had
 // the mirror's since. That has to look as far as the journal's end, because the position that fits
 // a broken mirror best can be before events that it applied.
 pub fn is_plainly_missed(registry: Registry, position: Size, id: FileId, held: Entry?) -> Bool {
+  spec events = registry.events
   require 1 <= position <= registry.head()
+  claim if result { rules_out(events, position, id, held) }
 
   event = registry.events[position - 1]
   entries = registry.entries_since(id, position)
   has_other_contents = entries.all(entry => entry?.checksum != held?.checksum)
   has_other_mark =
     held is some(kept) and entries.all(entry => entry?.is_withdrawn != kept.is_withdrawn)
+
+  prove every applied: List<Int> {
+    if applied.has(position)
+        and touches(event, id)
+        and sets_contents(event)
+        and has_other_contents {
+      entry_after(events, applied, events.size, id) != held
+    }
+  } by {
+    contents_stay_other(events, applied, position, events.size, id, held)
+  }
+
+  prove every applied: List<Int> {
+    if applied.has(position) and touches(event, id) and has_other_mark {
+      entry_after(events, applied, events.size, id) != held
+    }
+  } by {
+    if held is some(kept) {
+      mark_stays_other(events, applied, position, events.size, id, kept.is_withdrawn)
+    }
+  }
+
   touches(event, id) and (sets_contents(event) and has_other_contents or has_other_mark)
 }

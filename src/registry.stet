@@ -8,6 +8,7 @@ pub type Timelines = Map<FileId, Timeline>
 
 pub type Registry { pub readonly events: List<Event>, pub readonly timelines: Timelines }
   claim is_replayed(@timelines, @events, @events.size)
+  claim every index in 0..@events.size { not marks_absent_file(@events, index) }
 
 // An event withdraws or restores a file that was never published, or has been removed. There's no
 // telling what the registry lists after that, and guessing could bring a removed file back.
@@ -30,7 +31,7 @@ spec fn is_replayed(timelines: Timelines, events: [Event], done: Int) -> Bool {
   }
 }
 
-spec fn marks_absent_file(events: [Event], index: Int) -> Bool {
+pub spec fn marks_absent_file(events: [Event], index: Int) -> Bool {
   0 <= index < events.size
     and events[index].action is :withdraw(id) | :restore(id)
     and entry_at(events, index, id) is none
@@ -144,5 +145,7 @@ pub fn Registry.spans_of(self, id: FileId, entry: Entry?) -> List<Span> {
 
 // What the registry listed for the file at `position` and afterwards.
 pub fn Registry.entries_since(self, id: FileId, position: Size) -> List<Entry?> {
+  claim every at in position..=@events.size { result.has(entry_at(@events, at, id)) }
+
   if @timelines.get(id) is some(timeline) { timeline.entries_since(position) } else { [none] }
 }

@@ -4,7 +4,7 @@
 // removal, and the last withdrawal or restoration after that. Each of those was plainly missed, is
 // in doubt or may have been applied. The rest left no trace either way, so a run carries on across
 // them.
-import ./blame { sets_contents }
+import ./blame { rules_out, sets_contents }
 import ./journal { Event }
 import ./listing { Entry, FileId, Listing }
 import ./registry { Registry }
@@ -25,6 +25,11 @@ type Clue =
   // The mirror has what the event left, and the registry had something else from this position
   // until the event. Skipping all the way from before that would look the same as applying it.
   | matches(differed_since: Size)
+
+// The mirror's listing shows that it didn't apply the event that leads to this position.
+pub spec fn is_shown_missed(events: [Event], mirror: Listing, position: Int) -> Bool {
+  any id: FileId { rules_out(events, position, id, mirror.get(id)) }
+}
 
 // An event that removes a package leaves a clue in each of its files. This keeps the strongest.
 fn note(edit clues: [Clue], change: Change, clue: Clue) {
@@ -52,6 +57,13 @@ fn note_mismatch(edit clues: [Clue], registry: Registry, id: FileId, change: Cha
 }
 
 fn note_file(edit clues: [Clue], registry: Registry, id: FileId, changes: [Change], held: Entry?) {
+  claim clues.size == (old clues).size
+  claim every at, clue in clues {
+    if clue is :missed {
+      (old clues)[at] is :missed or rules_out(registry.events, at, id, held)
+    }
+  }
+
   contents = changes.find_last_where(change => sets_contents(registry.events[change.position - 1]))
     else panic("a timeline starts with a publication or a removal")
   if changes[contents].entry?.checksum != held?.checksum {
@@ -80,6 +92,10 @@ fn package_removals(events: [Event]) -> Map<Text, Size> {
 }
 
 fn clues_up_to(registry: Registry, mirror: Listing, position: Size) -> List<Clue> {
+  claim every at, clue in result {
+    if clue is :missed { is_shown_missed(registry.events, mirror, at) }
+  }
+
   var clues = List.filled(position + 1, Clue.no_trace)
   removals = package_removals(registry.events[..position])
   for id, timeline in registry.timelines {
@@ -105,6 +121,13 @@ fn clues_up_to(registry: Registry, mirror: Listing, position: Size) -> List<Clue
 // What a mirror skipped on its way to `position`, in order.
 pub fn find(registry: Registry, mirror: Listing, position: Size) -> Skips {
   require position <= registry.head()
+
+  // An event that the mirror could have applied is never called plainly missed.
+  claim every run in result.runs {
+    every at in run {
+      at <= position and is_shown_missed(registry.events, mirror, at)
+    }
+  }
 
   var runs = List<Run>(), open = List<Size>(), doubtful = List<Size>(), last_applied = 0
   for at, clue in clues_up_to(registry, mirror, position) {

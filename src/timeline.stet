@@ -78,8 +78,16 @@ pub fn Timeline.spans_of(self, wanted: Entry?, head: Size) -> List<Span> {
 
 // The file's entry at `position`, and each that it had later.
 pub fn Timeline.entries_since(self, position: Size) -> List<Entry?> {
+  claim every at: Int {
+    if at >= position { result.has(entry_in(@changes, at)) }
+  }
+
   var entries: List<Entry?> = [none]
-  for change in @changes {
+  for index, change in @changes {
+    invariant every at: Int {
+      if at >= position { entries.has(entry_in(@changes[..index], at)) }
+    }
+
     if change.position <= position { entries.clear() }
     entries.push(change.entry)
   }
