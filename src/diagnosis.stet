@@ -2,7 +2,7 @@
 import ./fit { Fit, agrees, explained_at, is_copy_at }
 import ./journal { Event, entry_at, has_checksum }
 import ./listing { Entry, FileId, Listing }
-import ./registry { Registry }
+import ./registry { Registry, are_spans_of }
 import ./spans { Span }
 
 pub type Verdict = current | behind | broken
@@ -28,12 +28,19 @@ spec fn is_justified(events: [Event], mirror: Listing, position: Int, fault: Fau
     and (fault.cause is :stale) == ever_agrees(events, mirror, position, fault.id)
 }
 
+// What the report prints of a fault is that file's.
+spec fn is_described(events: [Event], mirror: Listing, fault: Fault) -> Bool {
+  fault.held == mirror.get(fault.id) and are_spans_of(events, fault.id, fault.held, fault.spans)
+}
+
 fn fault_of(registry: Registry, mirror: Listing, position: Size, id: FileId) -> Fault? {
   spec events = registry.events
   require position <= registry.head()
   claim (result is none) == agrees(events, mirror, position, id)
   claim if result is some(fault) {
-    fault.id == id and is_justified(events, mirror, position, fault)
+    fault.id == id
+      and is_justified(events, mirror, position, fault)
+      and is_described(events, mirror, fault)
   }
 
   held = mirror.get(id)
@@ -57,6 +64,8 @@ fn faults_at(registry: Registry, mirror: Listing, position: Size) -> List<Fault>
   spec events = registry.events
   require position <= registry.head()
   claim every fault in result { is_justified(events, mirror, position, fault) }
+  claim every fault in result { is_described(events, mirror, fault) }
+  claim result.all_distinct(fault => fault.id)
   claim every id: FileId {
     agrees(events, mirror, position, id) or any fault in result { fault.id == id }
   }
@@ -64,6 +73,8 @@ fn faults_at(registry: Registry, mirror: Listing, position: Size) -> List<Fault>
   var faults = List<Fault>()
   ids = mirror.keys() + fit.absent_files(registry, mirror)
   for index, id in ids {
+    invariant faults.all_distinct(fault => fault.id)
+    invariant every fault in faults { ids[..index].has(fault.id) }
     invariant every done in ids[..index] {
       agrees(events, mirror, position, done) or any fault in faults { fault.id == done }
     }
@@ -99,6 +110,10 @@ pub fn diagnose(registry: Registry, mirror: Listing) -> Diagnosis {
   claim every id: FileId {
     agrees(events, mirror, result.fit.position, id) or any fault in result.faults { fault.id == id }
   }
+
+  // Each is flagged once, with what the mirror has for it and when that was correct.
+  claim result.faults.all_distinct(fault => fault.id)
+  claim every fault in result.faults { is_described(events, mirror, fault) }
 
   best = fit.best(registry, mirror)
   faults = faults_at(registry, mirror, best.position)

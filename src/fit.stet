@@ -51,6 +51,8 @@ pub fn absent_files(registry: Registry, mirror: Listing) -> List<FileId> {
     result.has(id) == (registry.timelines.has(id) and not mirror.has(id))
   }
 
+  claim result.all_distinct(id => id)
+
   registry.timelines.keys().filter(id => not mirror.has(id))
 }
 

@@ -1,7 +1,7 @@
 // Replays the journal into a timeline for each file.
 import ./journal { Event, entry_at }
 import ./listing { Entry, FileId }
-import ./spans { Span, covering }
+import ./spans { Span, are_apart, covering }
 import ./timeline { Timeline, entry_in }
 
 pub type Timelines = Map<FileId, Timeline>
@@ -131,13 +131,19 @@ pub fn Registry.current_entry(self, id: FileId) -> Entry? {
   latest(@timelines, id)
 }
 
+// The spans have each position at which the registry listed `entry` for the file, and no others.
+pub spec fn are_spans_of(events: [Event], id: FileId, entry: Entry?, spans: [Span]) -> Bool {
+  are_apart(spans)
+    and (every span in spans { span.last <= events.size })
+    and every position in 0..=events.size {
+      covering(spans, position) == Int(entry_at(events, position, id) == entry)
+    }
+}
+
 // The positions at which the registry listed `entry` for the file, or didn't list it if that's
 // none.
 pub fn Registry.spans_of(self, id: FileId, entry: Entry?) -> List<Span> {
-  claim every span in result { span.last <= @events.size }
-  claim every position in 0..=@events.size {
-    covering(result, position) == Int(entry_at(@events, position, id) == entry)
-  }
+  claim are_spans_of(@events, id, entry, result)
 
   if @timelines.get(id) is some(timeline) { return timeline.spans_of(entry, @head()) }
   Timeline().spans_of(entry, @head())

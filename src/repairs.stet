@@ -47,6 +47,7 @@ spec fn differs(registry: Registry, mirror: Listing, id: FileId) -> Bool {
 // Deletions come first, since a file that shouldn't be served does the most harm.
 fn files_that_differ(registry: Registry, mirror: Listing) -> List<FileId> {
   claim every id: FileId { result.has(id) == differs(registry, mirror, id) }
+  claim result.all_distinct(id => id)
 
   var ids = List<FileId>()
   for id, entry in mirror {
@@ -78,7 +79,8 @@ pub fn plan(registry: Registry, mirror: Listing) -> List<Repair> {
     repaired(mirror, result, id) == entry_at(events, events.size, id)
   }
 
-  // A file that's already right is left alone.
+  // A file that's already right is left alone, and no file has two repairs.
+  claim result.all_distinct(repair => repair.id)
   claim every repair in result {
     mirror.get(repair.id) != entry_at(events, events.size, repair.id)
   }

@@ -9,6 +9,11 @@ pub spec fn covering(spans: [Span], position: Int) -> Int {
   spans.count(span => span.has(position))
 }
 
+// The spans are in order, and none overlaps or touches the next.
+pub spec fn are_apart(spans: [Span]) -> Bool {
+  every index in 1..spans.size { spans[index - 1].last + 1 < spans[index].first }
+}
+
 // For each position up to `head`, the number of spans that cover it. Only the ends of a span are
 // visited, so its length costs nothing.
 pub fn coverage(spans: [Span], head: Size) -> List<Int> {

@@ -1,6 +1,6 @@
 // The history of one file.
 import ./listing { Entry }
-import ./spans { Span, covering }
+import ./spans { Span, are_apart, covering }
 
 // An event that touched the file, and the entry that it left, which may be the same as before.
 pub data Change { position: Size, entry: Entry? }
@@ -50,6 +50,7 @@ pub fn Timeline.latest(self) -> Entry? {
 pub fn Timeline.spans_of(self, wanted: Entry?, head: Size) -> List<Span> {
   require @end() <= head
   claim every span in result { span.last <= head }
+  claim are_apart(result)
   claim every at in 0..=head {
     covering(result, at) == Int(entry_in(@changes, at) == wanted)
   }
@@ -58,6 +59,8 @@ pub fn Timeline.spans_of(self, wanted: Entry?, head: Size) -> List<Span> {
   for index, change in @changes {
     invariant since <= head
       and (index == 0 and since == 0 or index > 0 and since <= @changes[index - 1].position)
+    invariant are_apart(found)
+    invariant if found.last() is some(span) { span.last + Int(current == wanted) < since }
     invariant every at in since..=head { entry_in(@changes[..index], at) == current }
     invariant every at in 0..=head {
       covering(found, at) == Int(at < since and entry_in(@changes[..index], at) == wanted)
