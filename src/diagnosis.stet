@@ -115,6 +115,10 @@ pub fn diagnose(registry: Registry, mirror: Listing) -> Diagnosis {
   claim result.faults.all_distinct(fault => fault.id)
   claim every fault in result.faults { is_described(events, mirror, fault) }
 
+  // Ties are broken by the rule, and the count that's printed with the position is right.
+  claim fit.is_best(registry, mirror, result.fit)
+  claim result.fit.explained == explained_at(events, mirror, result.fit.position)
+
   best = fit.best(registry, mirror)
   faults = faults_at(registry, mirror, best.position)
   verdict: Verdict = if not faults.is_empty() {

@@ -27,6 +27,28 @@ pub spec fn explained_at(events: [Event], mirror: Listing, position: Int) -> Int
   agreeing(events, mirror, position, mirror.keys())
 }
 
+// How many of the files that the registry listed at the position the mirror doesn't have at all.
+// Each file that was ever listed has a timeline.
+spec fn lacking_at(registry: Registry, mirror: Listing, position: Int) -> Int {
+  registry.timelines.keys()
+    .count(id => not mirror.has(id) and entry_at(registry.events, position, id) is not none)
+}
+
+spec fn score_at(registry: Registry, mirror: Listing, position: Int) -> (Int, Int) {
+  (explained_at(registry.events, mirror, position), -lacking_at(registry, mirror, position))
+}
+
+// Of the positions with the highest score, `earliest` is the first and `position` is the last.
+pub spec fn is_best(registry: Registry, mirror: Listing, fit: Fit) -> Bool {
+  top = score_at(registry, mirror, fit.position)
+  fit.earliest <= fit.position <= registry.events.size
+    and score_at(registry, mirror, fit.earliest) == top
+    and every at in 0..=registry.events.size {
+      score = score_at(registry, mirror, at)
+      score < top or score == top and fit.earliest <= at <= fit.position
+    }
+}
+
 // For each position, how many of these files the mirror agrees with it about.
 fn agreement(registry: Registry, mirror: Listing, ids: [FileId]) -> List<Int> {
   spec events = registry.events
@@ -53,14 +75,29 @@ pub fn absent_files(registry: Registry, mirror: Listing) -> List<FileId> {
 
   claim result.all_distinct(id => id)
 
+  // The proof of `best` counts these, and is much quicker if it's told what they are.
+  claim result == registry.timelines.keys().filter(id => not mirror.has(id))
+
   registry.timelines.keys().filter(id => not mirror.has(id))
+}
+
+proof fn absent_are_right_or_lacking(
+  events: [Event],
+  mirror: Listing,
+  position: Int,
+  ids: [FileId],
+) {
+  spec absent = ids.filter(id => not mirror.has(id))
+  claim agreeing(events, mirror, position, absent)
+      + ids.count(id => not mirror.has(id) and entry_at(events, position, id) is not none)
+    == absent.size
 }
 
 // Entries alone would leave a faithful copy tied with each later position that only adds files, so
 // a tie goes to the position with the fewest files that the mirror lacks, and then to the latest.
 pub fn best(registry: Registry, mirror: Listing) -> Fit {
   spec events = registry.events
-  claim result.earliest <= result.position <= events.size
+  claim is_best(registry, mirror, result)
   claim result.explained == explained_at(events, mirror, result.position)
 
   // No position explains more.
@@ -80,6 +117,8 @@ pub fn best(registry: Registry, mirror: Listing) -> Fit {
   var position: Size = 0, earliest: Size = 0
   for at in 1..explained.size {
     invariant earliest <= position < at
+    invariant explained[earliest] == explained[position]
+      and rightly_absent[earliest] == rightly_absent[position]
     invariant every other in 0..at {
       (explained[other], rightly_absent[other]) <= (explained[position], rightly_absent[position])
     }
@@ -99,6 +138,12 @@ pub fn best(registry: Registry, mirror: Listing) -> Fit {
   prove every at in 0..=events.size {
     is_copy_at(events, mirror, at)
       == (explained[at] == mirror.size and rightly_absent[at] == absent.size)
+  }
+
+  prove every at in 0..=events.size {
+    rightly_absent[at] + lacking_at(registry, mirror, at) == absent.size
+  } by {
+    absent_are_right_or_lacking(events, mirror, at, registry.timelines.keys())
   }
 
   Fit { position, earliest, explained: explained[position] }
