@@ -1,5 +1,6 @@
 // These tests run the real main on a simulated machine.
 import server/scenarios { CommandResult, run_command, start_command }
+import ./model { History, Step }
 
 fn with_files(journal: Str, mirror: Str, scene: fn()) {
   scenarios.run(main, autostart: false, files: [("journal", journal), ("mirror", mirror)], scene)
@@ -195,6 +196,38 @@ test "a missing file or operand is refused" with scenarios {
     expect run_command(each("x mirror", "journal x")) == refused("x: no such file or folder")
     expect run_command("journal").exit_code == 2
     expect run_command("--help").stdout.contains("usage")
+  })
+}
+
+// Half a journal would make good files look foreign, and the repair list would delete them.
+test "an input that can't be read to its end is refused" with scenarios {
+  with_files(example_journal.utf8_lossy(), example_mirror.utf8_lossy(), () => {
+    whole = run_command("journal mirror")
+    outcome = simulate(only: [:error], () => run_command("journal mirror"))
+    if outcome.stderr.contains("the output is incomplete") {  // The fault hit a write, not a read.
+      expect outcome.exit_code == 3 and whole.stdout.starts_with(outcome.stdout)
+    } else if outcome != whole {
+      expect outcome.exit_code == 2 and outcome.stdout.is_empty()
+    }
+  })
+}
+
+test "a very long line is read whole" with scenarios {
+  long = "x".repeat(100_000)
+  with_files("1 publish pad 1 {long}a", "pad 1 {long}b", () => {
+    expect run_command("journal mirror --show repairs") == printed(1, "fetch pad 1 {long}a")
+  })
+}
+
+test "the command's report and exit code are the model's" (
+  history: History,
+  stop: u8,
+  damage: List<Step>,
+) with scenarios {
+  case = model.case_of(history, stop, damage)
+  with_files(case.journal, case.listing, () => {
+    exit_code: u8 = if case.report.starts_with("BROKEN") { 1 } else { 0 }
+    expect run_command("journal mirror") == CommandResult { exit_code, stdout: case.report }
   })
 }
 

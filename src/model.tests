@@ -7,11 +7,11 @@ import ./samples { events_of, listing_of }
 import ./skips
 
 // There are few of each, so that events often meet.
-type Package = p | q
-type Version = v1 | v2 | v3
-type Checksum = a | b | c
+pub type Package = p | q
+pub type Version = v1 | v2 | v3
+pub type Checksum = a | b | c
 
-type Step =
+pub type Step =
   | publish(Package, Version, Checksum)
   | withdraw(Package, Version)
   | restore(Package, Version)
@@ -52,7 +52,7 @@ fn apply(edit state: State, line: Str) -> Bool {
 }
 
 // Each step comes with the number of serials that are left unused before it.
-type History = List<(Step, u8)>
+pub type History = List<(Step, u8)>
 
 // There's a serial and a state for each position, so `actions[i]` has `serials[i + 1]`.
 type World { actions: List<Text>, serials: List<Int>, states: List<State> }
@@ -310,6 +310,15 @@ fn World.report(self, mirror: State) -> Text {
   }
 
   text
+}
+
+// Two inputs for the whole command, and the report that they should get.
+pub data Case { journal: Text, listing: Text, report: Text }
+
+pub fn case_of(history: History, stop: u8, damage: [Step]) -> Case {
+  world = World(history)
+  mirror = world.damaged(stop, damage)
+  Case { journal: world.journal(), listing: as_listing(mirror), report: world.report(mirror) }
 }
 
 test "a faithful copy of any state is behind or current, and nothing is flagged" (

@@ -40,6 +40,11 @@ test "a package's removal ends a run, though its file was published twice" {
   expect runs_of("{actions}, publish p 3 d", "p 1 b") == "[[4], [6]]"
 }
 
+test "one file is enough to show that a package's removal was applied" {
+  actions = "publish q 1 a, publish p 1 b, publish p 2 c, publish q 2 d, remove-package q"
+  expect runs_of("{actions}, publish p 3 e", "p 1 b") == "[[3], [6]]"
+}
+
 test "a publication that was applied ends a run, though the file was withdrawn later" {
   actions = "publish p 1 a, publish p 2 b, publish p 3 c, withdraw p 2"
   expect runs_of(actions, "p 2 b withdrawn") == "[[1], [3]]"

@@ -53,3 +53,18 @@ expect_line 'CURRENT: the mirror matches the registry.'
 awk 'BEGIN { for (i = 1; i <= 100000; i++) print "other", i, "bb" }' > mirror
 check 1
 expect_line '  other 100000 bb: this checksum belongs to spam 1'
+
+# The mirror kept 50,000 removed files. They're published again after its position, so each removal
+# is in doubt.
+awk 'BEGIN {
+  for (i = 1; i <= 50000; i++) print ++n, "publish back", i, "aa"
+  for (i = 1; i <= 50000; i++) print ++n, "remove back", i
+  for (i = 1; i <= 50001; i++) print ++n, "publish brief", i, "bb"
+  print ++n, "remove-package brief"
+  for (i = 1; i <= 50000; i++) print ++n, "publish back", i, "aa"
+}' > journal
+awk '$2 == "publish" && $1 <= 150001 { print $3, $4, $5 }' journal > mirror
+check 1
+expect_line "BROKEN: delay can't explain 50,000 files."
+expect_line 'Events that may have been skipped:'
+expect_line '  100000 remove back 50000'

@@ -30,5 +30,9 @@ expect_text out 'pad 1 ff: the journal never had this checksum'
 expect_exit 2 "$PROGRAM" journal missing
 expect_text err 'no such file or folder'
 
+# This opens, and only fails when it's read. It mustn't pass for an empty listing.
+expect_exit 2 "$PROGRAM" journal - < .
+expect_text err "standard input: it's a folder"
+
 expect_exit 0 "$PROGRAM" --help
 expect_text out usage
