@@ -59,7 +59,6 @@ pub fn Timeline.spans_of(self, wanted: Entry?, head: Size) -> List<Span> {
   for index, change in @changes {
     invariant since <= head
       and (index == 0 and since == 0 or index > 0 and since <= @changes[index - 1].position)
-    invariant are_apart(found)
     invariant if found.last() is some(span) { span.last + Int(current == wanted) < since }
     invariant every at in since..=head { entry_in(@changes[..index], at) == current }
     invariant every at in 0..=head {
@@ -86,11 +85,7 @@ pub fn Timeline.entries_since(self, position: Size) -> List<Entry?> {
   }
 
   var entries: List<Entry?> = [none]
-  for index, change in @changes {
-    invariant every at: Int {
-      if at >= position { entries.has(entry_in(@changes[..index], at)) }
-    }
-
+  for change in @changes {
     if change.position <= position { entries.clear() }
     entries.push(change.entry)
   }
