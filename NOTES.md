@@ -9,7 +9,10 @@ SPEC.md is a brief, so these were decided here. The owner may want them otherwis
   drops withdrawn files from its listing is reported as broken.
 - **What does "explains the most" count?** The mirror's entries. Files that the mirror lacks only
   break ties. So a mirror that stalled, and then fetched one new file, reads as having skipped all
-  that lies between.
+  that lies between. And one that skipped a large removal is placed before it, with what it applied
+  afterwards read as ahead.
+- **Is an event blamed if a later one could have undone it?** Here it's listed apart from the runs, as
+  one that may have been skipped, since the listing can't tell.
 - **Can a removed name be published again?** Here it can, and the repair list then fetches the new
   publication. Nothing else brings a removed file back.
 

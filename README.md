@@ -71,22 +71,46 @@ leaves out look foreign, and the repair list deletes them.
   mirror has. The names after `delete` may come from the mirror, so don't trust them as paths.
 
 ## What's proved
-These hold for the findings on any journal and listing that were read, whenever the program finishes.
-`entry_at` in src/journal.stet defines what the registry listed at each position.
+These hold whenever the program finishes. They're about each line that's read and about the findings,
+and stop short of the printed text. `entry_at` in src/journal.stet defines what the registry listed at
+each position, and the rest takes that on trust.
 
+- A line that isn't blank is refused, or adds just the entry or event that it spells. It never replaces
+  an earlier one. A well-formed line is accepted if its serial rises, or its file is new to the listing.
+- Two checksums match only if they're spelled the same, or are both hex and differ only in case.
+- Once its lines are read, a journal is refused just if it withdraws or restores a file that isn't
+  there.
 - A faithful copy of a past state is called behind, or current if the present state is the same.
   Anything else is called broken.
 - A file whose checksum never appeared in the journal is flagged as foreign.
-- An entry's spans cover exactly the positions at which it was correct, and no position explains more
-  entries than the one that's chosen.
-- The flagged files are exactly those that are wrong at that position, and each is rightly classed as
-  foreign, ahead or left wrong by a skip.
-- Applying the repair list gives exactly the registry's current listing, and touches no file that was
-  already right. If a file or its package was removed, and the file wasn't published again, the only
-  repair for it is `delete`.
+- An entry's spans cover exactly the positions at which it was correct. They're in order, and none
+  touches the next.
+- No position explains more entries than the one that's chosen, and its count is right. Ties are broken
+  as described above, and the earliest position that's given is the first that fits as well.
+- The flagged files are exactly those that are wrong at that position. Each is flagged once, with its
+  own entry and spans, and is rightly classed as foreign, ahead, or correct only before the position
+  and perhaps again after it. The report lists that last kind as left wrong by a skip.
+- An event that's called plainly missed is about a file that no mirror which applied it could list as
+  this one does, whatever else it skipped and however far it got. That supposes a mirror that applies
+  events in order, and passes over a withdrawal or restoration of a file that it lacks. One that loses
+  or changes a file by itself can look as if it missed an event. That missed events are found at all is
+  only tested.
+- Applying the repair list gives exactly the registry's current listing. It names no file twice, and
+  none that was already right. If a file or its package was removed, and the file wasn't published
+  again, the only repair for it is `delete`.
+
+The runtime enforces that only the two operands are read, by the limits in package.stet.
 
 ## What's only tested
-Reading the inputs, the printed text and the exit codes; breaking ties for a broken mirror; grouping
-events into skipped runs; the lag's counts; the reason given for a foreign entry; and that the program
-doesn't crash. src/model.tests compares it with a slow model on generated journals, and test/large.sh
-runs it on half a million events.
+- Splitting the inputs into lines and passing each one on, and refusing an input whose read fails.
+- The printed text, including the serials that stand for positions, and the exit codes.
+- Which events are listed as missed or in doubt, and how they're grouped into runs. Runs are compared
+  with a model of the same rule. They're checked against the real gap only for a mirror with one gap,
+  whose position is taken to be the journal's end. There the gap gives at most one run, inside it.
+- The lag's counts, the reason given for a foreign entry, the order of lines, and that a wrong mark is
+  mended without a fetch.
+- That the program doesn't crash. Indexes and sums that aren't proved safe are checked as it runs.
+
+src/model.tests compares all three views with a slow model, on generated journals with gaps in their
+serials. Its mirrors are damaged at random, or skip any choice of events and stop anywhere.
+test/large.sh runs the built program on half a million events.
