@@ -155,6 +155,16 @@ test "an event that a later one may have undone isn't called plainly missed" wit
   })
 }
 
+// This mirror skipped event 2, applied event 3, and hasn't reached event 4 yet.
+test "an event that the mirror may not have reached isn't called plainly missed" with scenarios {
+  journal = "1 publish p 1 aa\n2 withdraw p 1\n3 publish q 1 bb\n4 remove p 1"
+  with_files(journal, "p 1 aa\nq 1 bb", () => {
+    text = run_command("journal mirror").stdout
+    expect not text.contains("plainly missed)\n    4 remove p 1\n")
+    expect text.contains("Events that may have been skipped:\n  4 remove p 1\n")
+  })
+}
+
 test "only the case of a hex checksum is ignored" with scenarios {
   (published, held, is_same) = each(
     ("ab12", "AB12", true),
