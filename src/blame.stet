@@ -41,6 +41,13 @@ pub spec fn rules_out(events: [Event], position: Int, id: FileId, held: Entry?) 
   }
 }
 
+// The registry has listed `held` for this file, but no mirror could without applying an event from
+// after `position`.
+pub spec fn needs_later_event(events: [Event], position: Int, id: FileId, held: Entry?) -> Bool {
+  (any at in 0..=events.size { entry_at(events, at, id) == held })
+    and every applied: List<Int> { entry_after(events, applied, position, id) != held }
+}
+
 proof fn contents_stay_other(
   events: [Event],
   applied: [Int],

@@ -423,6 +423,7 @@ fn World.check_follower(self, applied: [Int]) {
   text = @output(:report, mirror)
   expect text == @report(mirror)
   expect @printed_runs(text).all(run => run.all(at => not applied.has(at)))
+  expect @printed_runs(text).all(run => run.all(at => applied.any(later => later > at)))
 
   // A stale file always has an event to account for it.
   expect text.contains("\nFiles that those left wrong:")
@@ -430,7 +431,10 @@ fn World.check_follower(self, applied: [Int]) {
 }
 
 // The positions that are skipped fall into any number of gaps, and all after the stop are lag.
-test "a report never calls an applied event plainly missed" (history: History, skipped: List<u8>) {
+test "neither an applied event nor lag is called plainly missed" (
+  history: History,
+  skipped: List<u8>,
+) {
   world = World(history)
   for stop in world.positions() {
     world.check_follower(

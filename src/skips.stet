@@ -4,7 +4,7 @@
 // removal, and the last withdrawal or restoration after that. Each of those was plainly missed, is
 // in doubt or may have been applied. The rest left no trace either way, so a run carries on across
 // them.
-import ./blame { rules_out, sets_contents }
+import ./blame { needs_later_event, rules_out, sets_contents }
 import ./journal { Event }
 import ./listing { Entry, FileId, Listing }
 import ./registry { Registry }
@@ -29,6 +29,11 @@ type Clue =
 // The mirror's listing shows that it didn't apply the event that leads to this position.
 pub spec fn is_shown_missed(events: [Event], mirror: Listing, position: Int) -> Bool {
   any id: FileId { rules_out(events, position, id, mirror.get(id)) }
+}
+
+// The mirror's listing shows that it applied some event from after this position.
+pub spec fn is_shown_passed(events: [Event], mirror: Listing, position: Int) -> Bool {
+  any id: FileId { needs_later_event(events, position, id, mirror.get(id)) }
 }
 
 // An event that removes a package leaves a clue in each of its files. This keeps the strongest.
@@ -127,6 +132,11 @@ pub fn find(registry: Registry, mirror: Listing, position: Size) -> Skips {
     every at in run {
       at <= position and is_shown_missed(registry.events, mirror, at)
     }
+  }
+
+  // Nor is one that it may not have reached yet.
+  claim every run in result.runs {
+    every at in run { is_shown_passed(registry.events, mirror, at) }
   }
 
   var runs = List<Run>(), open = List<Size>(), doubtful = List<Size>(), last_applied = 0
