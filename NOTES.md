@@ -25,6 +25,7 @@ SPEC.md is a brief, so these were decided here. The owner may want them otherwis
 6. The repair list never brings back a removed file or package.
 7. An event that the mirror applied is never called plainly missed, if the mirror applied some of the
    journal's events in order and did nothing else.
+8. Nor is an event that such a mirror hasn't reached yet.
 
 ## Other rules
 - A journal that withdraws or restores a file that isn't there, because it was removed or never

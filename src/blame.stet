@@ -1,6 +1,6 @@
 // Decides whether a listing leaves no doubt that the mirror missed an event.
 import ./journal { Event, entry_at }
-import ./listing { Entry, FileId }
+import ./listing { Entry, FileId, Listing }
 import ./registry { Registry, marks_absent_file }
 
 pub fn sets_contents(event: Event) -> Bool {
@@ -11,10 +11,7 @@ pub fn sets_contents(event: Event) -> Bool {
 }
 
 fn touches(event: Event, id: FileId) -> Bool {
-  match event.action {
-    :publish(file, _) | :withdraw(file) | :restore(file) | :remove(file) => file == id
-    :remove_package(package) => package == id.package
-  }
+  event.action.names(id) or event.action is :remove_package(package) and package == id.package
 }
 
 // What a mirror lists for a file, if of the events up to `position` it applied those that lead to
@@ -46,6 +43,11 @@ pub spec fn rules_out(events: [Event], position: Int, id: FileId, held: Entry?) 
 pub spec fn needs_later_event(events: [Event], position: Int, id: FileId, held: Entry?) -> Bool {
   (any at in 0..=events.size { entry_at(events, at, id) == held })
     and every applied: List<Int> { entry_after(events, applied, position, id) != held }
+}
+
+// The mirror's listing shows that it applied some event from after this position.
+pub spec fn is_shown_passed(events: [Event], mirror: Listing, position: Int) -> Bool {
+  any id: FileId { needs_later_event(events, position, id, mirror.get(id)) }
 }
 
 proof fn contents_stay_other(
@@ -126,4 +128,63 @@ pub fn is_plainly_missed(registry: Registry, position: Size, id: FileId, held: E
   }
 
   touches(event, id) and (sets_contents(event) and has_other_contents or has_other_mark)
+}
+
+// A mirror gets a checksum only from its publication, and a mark only from a withdrawal after that.
+proof fn entry_has_a_source(events: [Event], applied: [Int], until: Int, id: FileId) {
+  require 0 <= until <= events.size
+  claim if entry_after(events, applied, until, id) is some(entry) {
+    any index in 0..until {
+      events[index].action == :publish(id, entry.checksum)
+        and if entry.is_withdrawn {
+          any later in index + 1..until { events[later].action == :withdraw(id) }
+        }
+    }
+  }
+
+  if until > 0 { entry_has_a_source(events, applied, until - 1, id) }
+}
+
+// The first position at which a mirror could have this entry, or none if it's foreign.
+fn first_chance(registry: Registry, id: FileId, held: Entry) -> Size? {
+  spec events = registry.events
+  claim if result is some(first) {
+    every at in 0..first { needs_later_event(events, at, id, held) }
+  }
+
+  spans = registry.spans_of(id, held)
+  if spans.is_empty() { return none }
+
+  prove entry_at(events, spans[0].first, id) == held
+  var first = registry.positions_of(id, :publish(id, held.checksum)).min()
+    else panic("an entry that was listed was published")
+  if held.is_withdrawn {
+    first = registry.positions_of(id, :withdraw(id)).filter(at => at > first).min()
+      else panic("an entry that was marked was withdrawn after it was published")
+  }
+
+  prove every at: Int, applied: List<Int> {
+    if 0 <= at < first { entry_after(events, applied, at, id) != held }
+  } by {
+    entry_has_a_source(events, applied, at, id)
+  }
+
+  first
+}
+
+// The mirror has got at least this far. The position that fits it best can be earlier or later.
+// A file that it lacks shows nothing, since it may have skipped the publication.
+pub fn progress(registry: Registry, mirror: Listing) -> Size {
+  claim every at in 0..result { is_shown_passed(registry.events, mirror, at) }
+
+  // Starting from the newest files means that few of the others need a look.
+  var reached: Size = 0
+  for index in reverse 0..registry.timelines.size {
+    if registry.timelines.value_at(index).end() <= reached { continue }
+    id = registry.timelines.key_at(index)
+    held = mirror.get(id) else continue
+    if first_chance(registry, id, held) is some(first) { reached = max(reached, first) }
+  }
+
+  reached
 }

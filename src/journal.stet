@@ -29,6 +29,13 @@ pub spec fn entry_at(events: [Event], position: Int, id: FileId) -> Entry? {
   }
 }
 
+pub fn Action.names(self, id: FileId) -> Bool {
+  match self {
+    :publish(file, _) | :withdraw(file) | :restore(file) | :remove(file) => file == id
+    :remove_package(_) => false
+  }
+}
+
 spec fn removes(event: Event, id: FileId) -> Bool {
   event.action == :remove(id) or event.action == :remove_package(id.package)
 }

@@ -55,7 +55,12 @@ fn apply(edit state: State, line: Str) -> Bool {
 pub type History = List<(Step, u8)>
 
 // There's a serial and a state for each position, so `actions[i]` has `serials[i + 1]`.
-type World { actions: List<Text>, serials: List<Int>, states: List<State> }
+type World {
+  actions: List<Text>,
+  serials: List<Int>,
+  states: List<State>,
+  touching: Map<Text, List<Int>> = Map(),  // for each file, the positions of the events about it
+}
 
 // Leaves out the steps that a journal may not have. src/registry.tests shows that they're refused.
 fn World.new(history: History) -> World {
@@ -65,6 +70,11 @@ fn World.new(history: History) -> World {
     world.serials.push(world.serials[world.head()] + unused + 1)
     world.actions.push(step.line())
     world.states.push(state)
+  }
+
+  for file in all_files() {
+    world.touching[file] =
+      world.positions()[1..].filter(at => Aspect.mark.is_set_by(world.actions[at - 1], file))
   }
 
   world
@@ -252,6 +262,28 @@ fn World.is_plainly_missed(self, mirror: State, word: LastWord) -> Bool {
     or mirror.has(file) and later.all(state => mark_in(state, file) != mark_in(mirror, file))
 }
 
+// All that a mirror could list for the file, whichever of the events up to `until` it applied.
+fn World.outcomes(self, file: Str, until: Int) -> List<State> {
+  var outcomes: List<State> = [Map()]
+  for at in @touching[file].filter(at => at <= until) {
+    for before in copy outcomes {
+      var after = copy before
+      _ = apply(edit after, @actions[at - 1])
+      outcomes.push_unique(after)
+    }
+  }
+
+  outcomes
+}
+
+// The first position by which a mirror could have each entry that isn't foreign.
+fn World.progress(self, mirror: State) -> Int {
+  files = mirror.keys().filter(file => not @correct_at(mirror, file).is_empty())
+  @positions().partition_point(
+    at => files.any(file => @outcomes(file, at).all(state => state.get(file) != mirror.get(file)))
+  )
+}
+
 // The mirror has what the event left, and the registry had something else from `since` until then.
 fn World.looks_applied(self, mirror: State, word: LastWord, since: Int) -> Bool {
   @states[since..word.at].all(state => not word.aspect.is_same(state, mirror, word.file))
@@ -261,10 +293,11 @@ fn World.looks_applied(self, mirror: State, word: LastWord, since: Int) -> Bool 
 fn World.skips(self, mirror: State, position: Int) -> (List<List<Int>>, List<Int>) {
   var runs: List<List<Int>> = [[]], doubtful = List<Int>(), last_applied = 0
   last_words = @last_words(mirror, position)
+  reached = @progress(mirror)
   for at in 1..=position {
     here = last_words.filter(word => word.at == at)
     unreflected = here.filter(word => @is_unreflected(mirror, word))
-    if unreflected.any(word => @is_plainly_missed(mirror, word)) {
+    if at < reached and unreflected.any(word => @is_plainly_missed(mirror, word)) {
       runs[runs.size - 1].push(at)
     } else if not unreflected.is_empty() {
       doubtful.push(at)
@@ -381,7 +414,11 @@ test "only events that were skipped are blamed" (history: History, from: u8, len
     if not first <= index + 1 <= last { _ = apply(edit mirror, action) }
   }
 
-  runs = skips.find(world.registry(), listing_of(as_listing(mirror)), world.head()).runs
+  // The mirror applies one more event, since a gap at the very end would only be lag.
+  longer = registry.replay(
+    events_of("{world.journal()}{world.serials[world.head()] + 1} publish last 1 f")
+  )
+  runs = skips.find(longer, listing_of("{as_listing(mirror)}last 1 f"), longer.head()).runs
   expect runs.all(run => run.all(position => first <= position <= last))
   expect runs.size <= 1
 

@@ -1,5 +1,5 @@
 // Replays the journal into a timeline for each file.
-import ./journal { Event, entry_at }
+import ./journal { Action, Event, entry_at }
 import ./listing { Entry, FileId }
 import ./spans { Span, are_apart, covering }
 import ./timeline { Timeline, entry_in }
@@ -8,6 +8,7 @@ pub type Timelines = Map<FileId, Timeline>
 
 pub type Registry { pub readonly events: List<Event>, pub readonly timelines: Timelines }
   claim is_replayed(@timelines, @events, @events.size)
+  claim has_every_event(@timelines, @events, @events.size)
   claim every index in 0..@events.size { not marks_absent_file(@events, index) }
 
 // An event withdraws or restores a file that was never published, or has been removed. There's no
@@ -31,6 +32,25 @@ spec fn is_replayed(timelines: Timelines, events: [Event], done: Int) -> Bool {
   }
 }
 
+spec fn has_change(timelines: Timelines, position: Int, id: FileId) -> Bool {
+  timelines.get(id) is some(timeline) and timeline.has_change(position)
+}
+
+// Each of the first `done` events is in the timeline of the file that it names.
+spec fn has_every_event(timelines: Timelines, events: [Event], done: Int) -> Bool {
+  every id: FileId {
+    every index, event in events {
+      if index < done and event.action.names(id) { has_change(timelines, index + 1, id) }
+    }
+  }
+}
+
+spec fn keeps_changes(after: Timelines, before: Timelines) -> Bool {
+  every id: FileId, at: Int {
+    if has_change(before, at, id) { has_change(after, at, id) }
+  }
+}
+
 pub spec fn marks_absent_file(events: [Event], index: Int) -> Bool {
   0 <= index < events.size
     and events[index].action is :withdraw(id) | :restore(id)
@@ -48,6 +68,7 @@ pub fn replay(take events: List<Event>) -> Registry {
 
   for index, event in events {
     invariant is_replayed(timelines, events, index)
+    invariant has_every_event(timelines, events, index)
     invariant every earlier in 0..index { not marks_absent_file(events, earlier) }
     invariant every id: FileId {
       entry_at(events, index, id) is none
@@ -83,6 +104,7 @@ pub fn replay(take events: List<Event>) -> Registry {
 fn record(edit timelines: Timelines, id: FileId, position: Size, entry: Entry?) {
   proved require position > 0 and ends_by(timelines, position)
   claim ends_by(timelines, position)
+  claim has_change(timelines, position, id) and keeps_changes(timelines, old timelines)
   claim every other: FileId, at: Int {
     recorded(timelines, at, other)
       == if other == id and at >= position { entry } else { recorded(old timelines, at, other) }
@@ -94,6 +116,7 @@ fn record(edit timelines: Timelines, id: FileId, position: Size, entry: Entry?) 
 fn record_removals(edit timelines: Timelines, package: Str, names: [Text], position: Size) {
   proved require position > 0 and ends_by(timelines, position)
   claim ends_by(timelines, position)
+  claim keeps_changes(timelines, old timelines)
   claim are_removed(timelines, old timelines, package, names, position)
 
   for name in names {
@@ -154,4 +177,13 @@ pub fn Registry.entries_since(self, id: FileId, position: Size) -> List<Entry?> 
   claim every at in position..=@events.size { result.has(entry_at(@events, at, id)) }
 
   if @timelines.get(id) is some(timeline) { timeline.entries_since(position) } else { [none] }
+}
+
+// The positions that the events with this action lead to.
+pub fn Registry.positions_of(self, id: FileId, action: Action) -> List<Size> {
+  require action.names(id)
+  claim every index, event in @events { result.has(index + 1) == (event.action == action) }
+
+  timeline = @timelines.get(id) else return []
+  timeline.changes.map(change => change.position).filter(at => @events[at - 1].action == action)
 }

@@ -4,7 +4,7 @@
 // removal, and the last withdrawal or restoration after that. Each of those was plainly missed, is
 // in doubt or may have been applied. The rest left no trace either way, so a run carries on across
 // them.
-import ./blame { needs_later_event, rules_out, sets_contents }
+import ./blame { is_shown_passed, rules_out, sets_contents }
 import ./journal { Event }
 import ./listing { Entry, FileId, Listing }
 import ./registry { Registry }
@@ -13,8 +13,8 @@ import ./timeline { Change }
 // The positions of the events that were plainly missed, with none between that was plainly applied.
 pub type Run = List<Size> where it.size > 0
 
-// A doubtful event isn't reflected in the listing, but the mirror may have applied it, and then
-// undone it by an event from after its position.
+// A doubtful event isn't reflected in the listing, but the mirror may not have reached it, or may
+// have applied it and then undone it by an event from after its position.
 pub data Skips { runs: List<Run>, doubtful: List<Size> }
 
 // What the listing says about one event.
@@ -29,11 +29,6 @@ type Clue =
 // The mirror's listing shows that it didn't apply the event that leads to this position.
 pub spec fn is_shown_missed(events: [Event], mirror: Listing, position: Int) -> Bool {
   any id: FileId { rules_out(events, position, id, mirror.get(id)) }
-}
-
-// The mirror's listing shows that it applied some event from after this position.
-pub spec fn is_shown_passed(events: [Event], mirror: Listing, position: Int) -> Bool {
-  any id: FileId { needs_later_event(events, position, id, mirror.get(id)) }
 }
 
 // An event that removes a package leaves a clue in each of its files. This keeps the strongest.
@@ -139,11 +134,12 @@ pub fn find(registry: Registry, mirror: Listing, position: Size) -> Skips {
     every at in run { is_shown_passed(registry.events, mirror, at) }
   }
 
+  reached = blame.progress(registry, mirror)
   var runs = List<Run>(), open = List<Size>(), doubtful = List<Size>(), last_applied = 0
   for at, clue in clues_up_to(registry, mirror, position) {
     match clue {
-      :missed => open.push(at)
-      :doubtful => doubtful.push(at)
+      :missed if at < reached => open.push(at)
+      :missed | :doubtful => doubtful.push(at)
       :matches(since) if since <= last_applied => {
         last_applied = at
         if not open.is_empty() { runs.push(open.take()) }

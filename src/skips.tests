@@ -2,11 +2,16 @@ import ./registry
 import ./samples { events_of, listing_of }
 
 // Numbers the actions from 1, and finds what a mirror skipped, if it's `lag` events from the last.
-fn skips_of(actions: Str, mirror: Str, lag: Size = 0) -> Skips {
+fn skips_at(actions: Str, mirror: Str, lag: Size = 0) -> Skips {
   var journal = ""
   for index, action in actions.split(',').list() { journal.add("{index + 1} {action}\n") }
   history = registry.replay(events_of(journal))
   find(history, listing_of(mirror), history.head() - lag)
+}
+
+// The same, for a mirror with one more file, which shows that it went past all of the actions.
+fn skips_of(actions: Str, mirror: Str, lag: Size = 0) -> Skips {
+  skips_at("{actions}, publish last 1 f", "{mirror}\nlast 1 f", lag + 1)
 }
 
 fn runs_of(actions: Str, mirror: Str) -> Text { "{skips_of(actions, mirror).runs}" }
@@ -94,4 +99,21 @@ test "a later event that couldn't have undone it leaves no doubt" {
 test "one file is enough to show that a package's removal was missed" {
   actions = "publish p 1 a, publish p 2 b, remove-package p, publish p {each("1 a", "2 b")}"
   expect skips_of(actions, "p 1 a\np 2 b", lag: 1) == Skips { runs: [[3]], doubtful: [] }
+}
+
+test "a later publication or withdrawal shows that the mirror went past an event" {
+  (later, mirror) = each(("publish q 1 c", "q 1 c"), ("withdraw q 1", "q 1 b withdrawn"))
+  expect skips_at("publish q 1 b, publish p 1 a, {later}", mirror)
+    == Skips { runs: [[2]], doubtful: [] }
+}
+
+test "an entry that's foreign, or that the mirror could have had earlier, doesn't show that" {
+  (later, mirror) = each(
+    ("publish q 1 b", "q 1 b"),
+    ("withdraw q 1, restore q 1", "q 1 b"),
+    ("remove q 1", ""),
+    ("publish q 1 c", "q 1 c withdrawn"),
+  )
+  expect skips_at("publish q 1 b, publish p 1 a, {later}", mirror)
+    == Skips { runs: [], doubtful: [2] }
 }

@@ -20,6 +20,10 @@ pub spec fn entry_in(changes: [Change], position: Int) -> Entry? {
   }
 }
 
+pub spec fn Timeline.has_change(self, position: Int) -> Bool {
+  any change in @changes { change.position == position }
+}
+
 pub fn Timeline.new() -> Timeline { Timeline {} }
 
 // The position of the last change, or 0 if there's none.
@@ -30,6 +34,10 @@ pub fn Timeline.record(edit self, position: Size, take entry: Entry?) {
   claim @end() == position
   claim every at: Int {
     entry_in(@changes, at) == if at >= position { old entry } else { entry_in(old @changes, at) }
+  }
+
+  claim every at: Int {
+    @has_change(at) == (at == position or (old self).has_change(at))
   }
 
   // A package's removal reaches a file once for each time that it was published.
