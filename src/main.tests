@@ -165,6 +165,24 @@ test "an event that the mirror may not have reached isn't called plainly missed"
   })
 }
 
+// This mirror skipped the withdrawal, and no later event could have undone it.
+test "a later event about the same file doesn't hide a skip" with scenarios {
+  later = each("4 publish q 2 cc\n5 publish p 1 dd", "4 remove p 1", "4 withdraw p 1")
+  journal = "1 publish p 1 aa\n2 withdraw p 1\n3 publish q 1 bb\n{later}"
+  with_files(journal, "p 1 aa\nq 1 bb", () => {
+    expect run_command("journal mirror").stdout
+      .contains("Skipped runs of events:\n  2 (1 event, 1 plainly missed)\n    2 withdraw p 1\n")
+  })
+}
+
+test "a skipped removal doesn't pass for ordinary lag" with scenarios {
+  journal = "1 publish bad 1 aa\n2 publish bad 2 bb\n3 remove-package bad\n4 publish q 1 cc"
+  with_files(journal, "bad 1 aa\nbad 2 bb\nq 1 cc", () => {
+    expect run_command("journal mirror").stdout
+      .contains("Events in the lag that were plainly missed:\n  3 remove-package bad\n\n")
+  })
+}
+
 test "only the case of a hex checksum is ignored" with scenarios {
   (published, held, is_same) = each(
     ("ab12", "AB12", true),
