@@ -252,24 +252,16 @@ fn World.is_unreflected(self, mirror: State, word: LastWord) -> Bool {
   not word.aspect.is_same(@states[word.at], mirror, word.file)
 }
 
-fn mark_in(state: State, file: Str) -> Bool? { (try state.get(file)).ends_with("withdrawn") }
-
-fn World.is_plainly_missed(self, mirror: State, word: LastWord) -> Bool {
-  later = @states[word.at..]
-  file = word.file
-  word.aspect is :contents
-      and later.all(state => checksum_in(state, file) != checksum_in(mirror, file))
-    or mirror.has(file) and later.all(state => mark_in(state, file) != mark_in(mirror, file))
-}
-
-// All that a mirror could list for the file, whichever of the events up to `until` it applied.
-fn World.outcomes(self, file: Str, until: Int) -> List<State> {
+// All that a mirror could list for the file, whichever of the events up to `until` it applied, so
+// long as they include `applied`.
+fn World.outcomes(self, file: Str, until: Int, applied: Int? = none) -> List<State> {
   var outcomes: List<State> = [Map()]
   for at in @touching[file].filter(at => at <= until) {
-    for before in copy outcomes {
-      var after = copy before
-      _ = apply(edit after, @actions[at - 1])
-      outcomes.push_unique(after)
+    var states = copy outcomes
+    if at == applied { outcomes.clear() }
+    for edit state in states {
+      _ = apply(edit state, @actions[at - 1])
+      outcomes.push_unique(state)
     }
   }
 
@@ -284,22 +276,32 @@ fn World.progress(self, mirror: State) -> Int {
   )
 }
 
+// The events that the mirror went past, and can't have applied to some file that isn't foreign.
+// This tries the ways of getting the listing, and knows nothing of the program's rule.
+fn World.plainly_missed(self, mirror: State) -> List<Int> {
+  files = all_files().filter(file => not @correct_at(mirror, file).is_empty())
+  @positions()[..@progress(mirror)].filter(
+    at => files.any(
+      file => @touching[file].has(at)
+        and @outcomes(file, @head(), at).all(state => state.get(file) != mirror.get(file))
+    )
+  )
+}
+
 // The mirror has what the event left, and the registry had something else from `since` until then.
 fn World.looks_applied(self, mirror: State, word: LastWord, since: Int) -> Bool {
   @states[since..word.at].all(state => not word.aspect.is_same(state, mirror, word.file))
 }
 
 // The plainly missed events in runs, and the events that are in doubt.
-fn World.skips(self, mirror: State, position: Int) -> (List<List<Int>>, List<Int>) {
+fn World.skips(self, mirror: State, position: Int, missed: [Int]) -> (List<List<Int>>, List<Int>) {
   var runs: List<List<Int>> = [[]], doubtful = List<Int>(), last_applied = 0
   last_words = @last_words(mirror, position)
-  reached = @progress(mirror)
   for at in 1..=position {
     here = last_words.filter(word => word.at == at)
-    unreflected = here.filter(word => @is_unreflected(mirror, word))
-    if at < reached and unreflected.any(word => @is_plainly_missed(mirror, word)) {
+    if missed.has(at) {
       runs[runs.size - 1].push(at)
-    } else if not unreflected.is_empty() {
+    } else if here.any(word => @is_unreflected(mirror, word)) {
       doubtful.push(at)
     } else if here.any(word => @looks_applied(mirror, word, last_applied)) {
       last_applied = at
@@ -325,7 +327,9 @@ fn World.report(self, mirror: State) -> Text {
     @position_line(mirror, position),
     @lag_line(mirror, position),
   ])
-  (runs, doubtful) = @skips(mirror, position)
+  missed = @plainly_missed(mirror)
+  in_lag = missed.filter(at => at > position)
+  (runs, doubtful) = @skips(mirror, position, missed)
   stale = @files_with(mirror, position, "stale")
   ahead = @files_with(mirror, position, "ahead")
   foreign = @files_with(mirror, position, "foreign")
@@ -333,6 +337,7 @@ fn World.report(self, mirror: State) -> Text {
     ("Skipped runs of events", runs.flat_map(run => @run_lines(run))),
     ("Events that may have been skipped", doubtful.map(at => @event(at))),
     ("Files that those left wrong", stale.map(file => @spans_line(mirror, file))),
+    ("Events in the lag that were plainly missed", in_lag.map(at => @event(at))),
     ("Entries ahead of the position", ahead.map(file => @spans_line(mirror, file))),
     ("Foreign entries", foreign.map(file => @foreign_line(mirror, file))),
     ("Repairs", @repairs(mirror)),
