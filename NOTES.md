@@ -26,6 +26,8 @@ SPEC.md is a brief, so these were decided here. The owner may want them otherwis
 7. An event that the mirror applied is never called plainly missed, if the mirror applied some of the
    journal's events in order and did nothing else.
 8. Nor is an event that such a mirror hasn't reached yet.
+9. An event is always called plainly missed if one file shows that the mirror didn't apply it, and one
+   shows that the mirror went past it. A foreign entry shows neither.
 
 ## Other rules
 - A journal that withdraws or restores a file that isn't there, because it was removed or never

@@ -57,11 +57,12 @@ leaves out look foreign, and the repair list deletes them.
 - **The position** is the serial after which the most of the mirror's entries were correct, or 0 for
   the start. A tie goes to the one at which the mirror lacks the fewest files, and then to the latest.
 - **Lag** is the events after the position.
-- **A plainly missed event** had the last word, up to the position, on a file's checksum, mark or
-  presence. The mirror has something else, which the registry hasn't gone back to since, and it has an
-  entry that took a later event.
-- **An event that may have been skipped** is the same, except that the mirror may not have reached it,
-  or may have applied it along with a later event that undid it.
+- **A plainly missed event** is one that the mirror went past without applying. It would have some
+  file otherwise if it had applied the event, and it has an entry that took a later one. Any that come
+  after the position are listed apart. They're counted in the lag, but waiting won't mend them.
+- **An event that may have been skipped** had the last word, up to the position, on a file's checksum,
+  mark or presence, and the mirror has something else. But the mirror may not have reached it, or may
+  have applied it along with a later event that undid it.
 - **A skipped run** goes from one plainly missed event to another, and ends at an event that looks
   applied. That's a guess at the gap, since events that later ones undid leave no trace. The real gap
   may be wider, or be several, and one gap may show as several runs.

@@ -1,7 +1,7 @@
 // Decides whether a listing leaves no doubt that the mirror missed an event.
-import ./journal { Event, entry_at }
+import ./journal { Action, Event, entry_at }
 import ./listing { Entry, FileId, Listing }
-import ./registry { Registry, marks_absent_file }
+import ./registry { Registry }
 
 pub fn sets_contents(event: Event) -> Bool {
   match event.action {
@@ -30,19 +30,31 @@ spec fn entry_after(events: [Event], applied: [Int], position: Int, id: FileId) 
   }
 }
 
-// The event that leads to `position` is about this file, and no mirror that applied it would list
-// `held`, whichever other events it applied or skipped.
-pub spec fn rules_out(events: [Event], position: Int, id: FileId, held: Entry?) -> Bool {
-  1 <= position <= events.size and touches(events[position - 1], id) and every applied: List<Int> {
-    if applied.has(position) { entry_after(events, applied, events.size, id) != held }
-  }
+// No mirror may be able to list a foreign entry, so one would seem to show anything.
+spec fn was_ever_correct(events: [Event], id: FileId, held: Entry?) -> Bool {
+  any at in 0..=events.size { entry_at(events, at, id) == held }
 }
 
-// The registry has listed `held` for this file, but no mirror could without applying an event from
-// after `position`.
-pub spec fn needs_later_event(events: [Event], position: Int, id: FileId, held: Entry?) -> Bool {
-  (any at in 0..=events.size { entry_at(events, at, id) == held })
+// The event that leads to `position` is about this file, and no mirror that applied it would list
+// `held`, whichever other events it applied or skipped.
+spec fn rules_out(events: [Event], position: Int, id: FileId, held: Entry?) -> Bool {
+  was_ever_correct(events, id, held)
+    and 1 <= position <= events.size
+    and touches(events[position - 1], id)
+    and every applied: List<Int> {
+      if applied.has(position) { entry_after(events, applied, events.size, id) != held }
+    }
+}
+
+// No mirror could list `held` for this file without applying an event from after `position`.
+spec fn needs_later_event(events: [Event], position: Int, id: FileId, held: Entry?) -> Bool {
+  was_ever_correct(events, id, held)
     and every applied: List<Int> { entry_after(events, applied, position, id) != held }
+}
+
+// The mirror's listing shows that it didn't apply the event that leads to this position.
+pub spec fn is_shown_missed(events: [Event], mirror: Listing, position: Int) -> Bool {
+  any id: FileId { rules_out(events, position, id, mirror.get(id)) }
 }
 
 // The mirror's listing shows that it applied some event from after this position.
@@ -50,84 +62,18 @@ pub spec fn is_shown_passed(events: [Event], mirror: Listing, position: Int) -> 
   any id: FileId { needs_later_event(events, position, id, mirror.get(id)) }
 }
 
-proof fn contents_stay_other(
-  events: [Event],
-  applied: [Int],
-  position: Int,
-  until: Int,
-  id: FileId,
-  held: Entry?,
-) {
-  require 1 <= position <= until <= events.size, applied.has(position)
-  require touches(events[position - 1], id), sets_contents(events[position - 1])
-  require every at in position..=events.size {
-    entry_at(events, at, id)?.checksum != held?.checksum
-  }
-
-  claim entry_after(events, applied, until, id)?.checksum != held?.checksum
-
-  if until > position {
-    contents_stay_other(events, applied, position, until - 1, id, held)
-  }
-}
-
-proof fn mark_stays_other(
-  events: [Event],
-  applied: [Int],
-  position: Int,
-  until: Int,
-  id: FileId,
-  mark: Bool,
-) {
-  require 1 <= position <= until <= events.size, applied.has(position)
-  require touches(events[position - 1], id)
-  require every index in 0..events.size { not marks_absent_file(events, index) }
-  require every at in position..=events.size { entry_at(events, at, id)?.is_withdrawn != mark }
-  claim entry_after(events, applied, until, id)?.is_withdrawn != mark
-
-  prove not marks_absent_file(events, until - 1)
-
-  if until > position {
-    mark_stays_other(events, applied, position, until - 1, id, mark)
-  }
-}
-
-// The event that leads to `position` set the file's checksum or mark, and the registry hasn't had
-// the mirror's since. That has to look as far as the journal's end, because the position that fits
-// a broken mirror best can be before events that it applied.
-pub fn is_plainly_missed(registry: Registry, position: Size, id: FileId, held: Entry?) -> Bool {
+// The last position at which this was correct, or none if it's foreign.
+fn last_correct(registry: Registry, id: FileId, held: Entry?) -> Size? {
   spec events = registry.events
-  require 1 <= position <= registry.head()
-  claim if result { rules_out(events, position, id, held) }
-
-  event = registry.events[position - 1]
-  entries = registry.entries_since(id, position)
-  has_other_contents = entries.all(entry => entry?.checksum != held?.checksum)
-  has_other_mark =
-    held is some(kept) and entries.all(entry => entry?.is_withdrawn != kept.is_withdrawn)
-
-  prove every applied: List<Int> {
-    if applied.has(position)
-        and touches(event, id)
-        and sets_contents(event)
-        and has_other_contents {
-      entry_after(events, applied, events.size, id) != held
-    }
-  } by {
-    contents_stay_other(events, applied, position, events.size, id, held)
+  claim if result is some(last) {
+    was_ever_correct(events, id, held)
+      and every at in last + 1..=events.size { entry_at(events, at, id) != held }
   }
 
-  prove every applied: List<Int> {
-    if applied.has(position) and touches(event, id) and has_other_mark {
-      entry_after(events, applied, events.size, id) != held
-    }
-  } by {
-    if held is some(kept) {
-      mark_stays_other(events, applied, position, events.size, id, kept.is_withdrawn)
-    }
-  }
+  last = try registry.spans_of(id, held).map(span => span.last).max()
 
-  touches(event, id) and (sets_contents(event) and has_other_contents or has_other_mark)
+  prove entry_at(events, last, id) == held
+  last
 }
 
 // A mirror gets a checksum only from its publication, and a mark only from a withdrawal after that.
@@ -152,10 +98,7 @@ fn first_chance(registry: Registry, id: FileId, held: Entry) -> Size? {
     every at in 0..first { needs_later_event(events, at, id, held) }
   }
 
-  spans = registry.spans_of(id, held)
-  if spans.is_empty() { return none }
-
-  prove entry_at(events, spans[0].first, id) == held
+  if last_correct(registry, id, held) is none { return none }
   var first = registry.positions_of(id, :publish(id, held.checksum)).min()
     else panic("an entry that was listed was published")
   if held.is_withdrawn {
@@ -174,7 +117,7 @@ fn first_chance(registry: Registry, id: FileId, held: Entry) -> Size? {
 
 // The mirror has got at least this far. The position that fits it best can be earlier or later.
 // A file that it lacks shows nothing, since it may have skipped the publication.
-pub fn progress(registry: Registry, mirror: Listing) -> Size {
+fn progress(registry: Registry, mirror: Listing) -> Size {
   claim every at in 0..result { is_shown_passed(registry.events, mirror, at) }
 
   // Starting from the newest files means that few of the others need a look.
@@ -187,4 +130,168 @@ pub fn progress(registry: Registry, mirror: Listing) -> Size {
   }
 
   reached
+}
+
+// The action that gives a file this entry's mark.
+fn marking(id: FileId, entry: Entry) -> Action {
+  if entry.is_withdrawn { :withdraw(id) } else { :restore(id) }
+}
+
+// A mirror can't have applied an event after these positions that sets a file's contents, or its
+// mark, since nothing later could have brought back what the mirror has.
+data Cutoffs { contents: Size, mark: Size }
+
+fn Cutoffs.for_event(self, event: Event) -> Size {
+  if sets_contents(event) { @contents } else { @mark }
+}
+
+proof fn stays_present(events: [Event], applied: [Int], position: Int, until: Int, id: FileId) {
+  require 1 <= position <= until <= events.size, applied.has(position)
+  require touches(events[position - 1], id), sets_contents(events[position - 1])
+  require every at in position..=events.size { entry_at(events, at, id) is not none }
+  claim entry_after(events, applied, until, id) is not none
+
+  if until > position { stays_present(events, applied, position, until - 1, id) }
+}
+
+// No event after `marked` gives the entry's mark, and none after `published` starts a way to it.
+spec fn are_last_sources(
+  events: [Event],
+  id: FileId,
+  entry: Entry,
+  published: Int,
+  marked: Int,
+) -> Bool {
+  every index, event in events {
+    (index < marked or event.action != marking(id, entry))
+      and if event.action == :publish(id, entry.checksum) {
+        index < published or entry.is_withdrawn and index + 1 >= marked
+      }
+  }
+}
+
+proof fn stays_other(
+  events: [Event],
+  applied: [Int],
+  position: Int,
+  until: Int,
+  id: FileId,
+  entry: Entry,
+  published: Int,
+  marked: Int,
+) {
+  require 1 <= position <= until <= events.size, applied.has(position)
+  require touches(events[position - 1], id), are_last_sources(events, id, entry, published, marked)
+  require position > published, position > marked or sets_contents(events[position - 1])
+  claim entry_after(events, applied, until, id) != entry
+  claim until >= marked or entry_after(events, applied, until, id)?.checksum != entry.checksum
+
+  if until > position {
+    stays_other(events, applied, position, until - 1, id, entry, published, marked)
+  }
+}
+
+// This looks as far as the journal's end, because the position that fits a broken mirror best can
+// be before events that it applied. It's none for a foreign entry.
+fn cutoffs_of(registry: Registry, id: FileId, held: Entry?) -> Cutoffs? {
+  spec events = registry.events
+  claim if result is some(cutoffs) {
+    every at in 1..=events.size {
+      if touches(events[at - 1], id) and at > cutoffs.for_event(events[at - 1]) {
+        rules_out(events, at, id, held)
+      }
+    }
+  }
+
+  last = try last_correct(registry, id, held)
+  entry = held else {
+    prove every at: Int, applied: List<Int> {
+      if last < at <= events.size
+          and applied.has(at)
+          and touches(events[at - 1], id)
+          and sets_contents(events[at - 1]) {
+        entry_after(events, applied, events.size, id) is not none
+      }
+    } by {
+      stays_present(events, applied, at, events.size, id)
+    }
+
+    return Cutoffs { contents: last, mark: registry.head() }
+  }
+
+  // A publication clears the mark, so it only leads to a withdrawn entry if a withdrawal follows.
+  marked = registry.positions_of(id, marking(id, entry)).max() else 0
+  published = registry.positions_of(id, :publish(id, entry.checksum))
+      .filter(at => not entry.is_withdrawn or at < marked)
+      .max()
+    else panic("an entry that was listed was published")
+
+  prove are_last_sources(events, id, entry, published, marked)
+  prove every at: Int, applied: List<Int> {
+    if published < at <= events.size
+        and applied.has(at)
+        and touches(events[at - 1], id)
+        and (at > marked or sets_contents(events[at - 1])) {
+      entry_after(events, applied, events.size, id) != entry
+    }
+  } by {
+    stays_other(events, applied, at, events.size, id, entry, published, marked)
+  }
+
+  Cutoffs { contents: published, mark: max(published, marked) }
+}
+
+// The positions of the events that the listing shows weren't applied, which includes ordinary lag.
+fn unapplied(registry: Registry, mirror: Listing) -> Set<Size> {
+  spec events = registry.events
+  claim every at in result { is_shown_missed(events, mirror, at) }
+
+  // A timeline leaves out a package's removal if an earlier one already took the file, so each
+  // package has a cutoff too, which is the earliest of its files'.
+  var found = Set<Size>(), package_cutoffs = Map<Text, Size>()
+  for id, timeline in registry.timelines {
+    invariant every at in found { is_shown_missed(events, mirror, at) }
+    invariant every package, cutoff in package_cutoffs {
+      every at in cutoff + 1..=events.size {
+        if events[at - 1].action == :remove_package(package) { is_shown_missed(events, mirror, at) }
+      }
+    }
+
+    held = mirror.get(id)
+    if held == timeline.latest() { continue }
+    cutoffs = cutoffs_of(registry, id, held) else continue
+    for change in timeline.changes {
+      invariant every at in found { is_shown_missed(events, mirror, at) }
+
+      event = registry.events[change.position - 1]
+      if event.action.names(id) and change.position > cutoffs.for_event(event) {
+        found.add(change.position)
+      }
+    }
+
+    if cutoffs.contents < (package_cutoffs.get(id.package) else registry.head()) {
+      package_cutoffs[id.package] = cutoffs.contents
+    }
+  }
+
+  for index, event in registry.events {
+    invariant every at in found { is_shown_missed(events, mirror, at) }
+
+    :remove_package(package) = event.action else continue
+    if package_cutoffs.get(package) is some(cutoff) and index >= cutoff { found.add(index + 1) }
+  }
+
+  found
+}
+
+// The positions of the events that the mirror went past without applying.
+pub fn plainly_missed(registry: Registry, mirror: Listing) -> Set<Size> {
+  claim every at in result {
+    is_shown_missed(registry.events, mirror, at) and is_shown_passed(registry.events, mirror, at)
+  }
+
+  reached = progress(registry, mirror)
+  var missed = unapplied(registry, mirror)
+  missed.retain(at => at < reached)
+  missed
 }

@@ -107,6 +107,9 @@ test "says why an entry is foreign, and when one that's ahead is correct" with s
       Position: 30, which explains 2 of 5 entries. The earliest that fits as well is 20.
       Lag: 4 events (40-70), which alone leaves 2 files out of date.
 
+      Events in the lag that were plainly missed:
+        40 remove-package p
+
       Entries ahead of the position:
         q 1 d: correct at 50, 70
 
@@ -144,6 +147,9 @@ test "an event that a later one may have undone isn't called plainly missed" wit
 
       Files that those left wrong:
         p 1 is missing: correct at 0, 5-6
+
+      Events in the lag that were plainly missed:
+        4 remove-package s
 
       Entries ahead of the position:
         q 1 c1: correct at 6

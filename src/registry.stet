@@ -172,13 +172,6 @@ pub fn Registry.spans_of(self, id: FileId, entry: Entry?) -> List<Span> {
   Timeline().spans_of(entry, @head())
 }
 
-// What the registry listed for the file at `position` and afterwards.
-pub fn Registry.entries_since(self, id: FileId, position: Size) -> List<Entry?> {
-  claim every at in position..=@events.size { result.has(entry_at(@events, at, id)) }
-
-  if @timelines.get(id) is some(timeline) { timeline.entries_since(position) } else { [none] }
-}
-
 // The positions that the events with this action lead to.
 pub fn Registry.positions_of(self, id: FileId, action: Action) -> List<Size> {
   require action.names(id)

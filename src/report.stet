@@ -33,6 +33,7 @@ fn full(registry: Registry, mirror: Listing, found: Diagnosis) -> Text {
     + section("Skipped runs of events", run_lines(registry, skipped.runs))
     + section("Events that may have been skipped", event_lines(registry, skipped.doubtful))
     + section("Files that those left wrong", fault_lines(registry, found.faults, :stale))
+    + section("Events in the lag that were plainly missed", event_lines(registry, skipped.in_lag))
     + section("Entries ahead of the position", fault_lines(registry, found.faults, :ahead))
     + section("Foreign entries", foreign_lines(registry, found.faults))
     + section("Repairs", plan.map(repair => "{repair}"))

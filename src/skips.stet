@@ -1,12 +1,11 @@
 // Groups the events that a mirror missed into runs.
 //
-// A listing only shows the events that had the last word on a file: its last publication or
-// removal, and the last withdrawal or restoration after that. Each of those was plainly missed, is
-// in doubt or may have been applied. The rest left no trace either way, so a run carries on across
-// them.
-import ./blame { is_shown_passed, rules_out, sets_contents }
+// A run ends at an event that looks applied. A listing only shows that of the events that had the
+// last word on a file: its last publication or removal, and the last withdrawal or restoration
+// after that. A run carries on across the rest.
+import ./blame { is_shown_missed, is_shown_passed, sets_contents }
 import ./journal { Event }
-import ./listing { Entry, FileId, Listing }
+import ./listing { Entry, Listing }
 import ./registry { Registry }
 import ./timeline { Change }
 
@@ -15,27 +14,24 @@ pub type Run = List<Size> where it.size > 0
 
 // A doubtful event isn't reflected in the listing, but the mirror may not have reached it, or may
 // have applied it and then undone it by an event from after its position.
-pub data Skips { runs: List<Run>, doubtful: List<Size> }
+pub data Skips {
+  runs: List<Run>,
+  doubtful: List<Size>,
+  in_lag: List<Size> = [],  // plainly missed too, but after the position
+}
 
 // What the listing says about one event.
 type Clue =
   | no_trace
-  | missed
-  | doubtful
+  | differs  // The mirror doesn't have what the event left.
   // The mirror has what the event left, and the registry had something else from this position
   // until the event. Skipping all the way from before that would look the same as applying it.
   | matches(differed_since: Size)
 
-// The mirror's listing shows that it didn't apply the event that leads to this position.
-pub spec fn is_shown_missed(events: [Event], mirror: Listing, position: Int) -> Bool {
-  any id: FileId { rules_out(events, position, id, mirror.get(id)) }
-}
-
 // An event that removes a package leaves a clue in each of its files. This keeps the strongest.
 fn note(edit clues: [Clue], change: Change, clue: Clue) {
   clues[change.position] = match (clues[change.position], clue) {
-    (:missed, _) | (_, :missed) => :missed
-    (:doubtful, _) => :doubtful
+    (:differs, _) => :differs
     (:matches(a), :matches(b)) => :matches(min(a, b))
     else => clue
   }
@@ -50,33 +46,18 @@ fn differed_since(changes: [Change], index: Size, is_same: fn(Entry?) -> Bool) -
   if is_same(none) { changes[0].position } else { 0 }
 }
 
-// The mirror doesn't have what this change left.
-fn note_mismatch(edit clues: [Clue], registry: Registry, id: FileId, change: Change, held: Entry?) {
-  is_missed = blame.is_plainly_missed(registry, change.position, id, held)
-  note(edit clues, change, if is_missed { :missed } else { :doubtful })
-}
-
-fn note_file(edit clues: [Clue], registry: Registry, id: FileId, changes: [Change], held: Entry?) {
-  claim clues.size == (old clues).size
-  claim every at, clue in clues {
-    if clue is :missed {
-      (old clues)[at] is :missed or rules_out(registry.events, at, id, held)
-    }
-  }
-
+fn note_file(edit clues: [Clue], registry: Registry, changes: [Change], held: Entry?) {
   contents = changes.find_last_where(change => sets_contents(registry.events[change.position - 1]))
     else panic("a timeline starts with a publication or a removal")
   if changes[contents].entry?.checksum != held?.checksum {
-    return note_mismatch(edit clues, registry, id, changes[contents], held)
+    return note(edit clues, changes[contents], :differs)
   }
 
   since = differed_since(changes, contents, entry => entry?.checksum == held?.checksum)
   note(edit clues, changes[contents], :matches(since))
 
   last = changes.size - 1
-  if changes[last].entry != held {
-    return note_mismatch(edit clues, registry, id, changes[last], held)
-  }
+  if changes[last].entry != held { return note(edit clues, changes[last], :differs) }
 
   note(edit clues, changes[last], :matches(differed_since(changes, last, entry => entry == held)))
 }
@@ -92,10 +73,6 @@ fn package_removals(events: [Event]) -> Map<Text, Size> {
 }
 
 fn clues_up_to(registry: Registry, mirror: Listing, position: Size) -> List<Clue> {
-  claim every at, clue in result {
-    if clue is :missed { is_shown_missed(registry.events, mirror, at) }
-  }
-
   var clues = List.filled(position + 1, Clue.no_trace)
   removals = package_removals(registry.events[..position])
   for id, timeline in registry.timelines {
@@ -112,13 +89,13 @@ fn clues_up_to(registry: Registry, mirror: Listing, position: Size) -> List<Clue
       changes.push(Change { position: removal, entry: none })
     }
 
-    note_file(edit clues, registry, id, changes, held)
+    note_file(edit clues, registry, changes, held)
   }
 
   clues
 }
 
-// What a mirror skipped on its way to `position`, in order.
+// What a mirror that's placed at `position` skipped, in order.
 pub fn find(registry: Registry, mirror: Listing, position: Size) -> Skips {
   require position <= registry.head()
 
@@ -134,12 +111,18 @@ pub fn find(registry: Registry, mirror: Listing, position: Size) -> Skips {
     every at in run { is_shown_passed(registry.events, mirror, at) }
   }
 
-  reached = blame.progress(registry, mirror)
+  claim every at in result.in_lag {
+    at > position
+      and is_shown_missed(registry.events, mirror, at)
+      and is_shown_passed(registry.events, mirror, at)
+  }
+
+  missed = blame.plainly_missed(registry, mirror)
   var runs = List<Run>(), open = List<Size>(), doubtful = List<Size>(), last_applied = 0
   for at, clue in clues_up_to(registry, mirror, position) {
     match clue {
-      :missed if at < reached => open.push(at)
-      :missed | :doubtful => doubtful.push(at)
+      _ if missed.has(at) => open.push(at)
+      :differs => doubtful.push(at)
       :matches(since) if since <= last_applied => {
         last_applied = at
         if not open.is_empty() { runs.push(open.take()) }
@@ -149,5 +132,5 @@ pub fn find(registry: Registry, mirror: Listing, position: Size) -> Skips {
   }
 
   if not open.is_empty() { runs.push(open) }
-  Skips { runs, doubtful }
+  Skips { runs, doubtful, in_lag: missed.keys().filter(at => at > position).sorted() }
 }

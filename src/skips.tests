@@ -87,13 +87,14 @@ test "an event is in doubt if one from after the position could have undone it" 
 
 test "an event can be in doubt though the file is never right again" {
   actions = "publish p 1 a, withdraw p 1, publish p 1 b, publish p 1 a, publish p 1 c, withdraw p 1"
-  expect skips_of(actions, "p 1 a withdrawn", lag: 3) == Skips { runs: [], doubtful: [3] }
+  expect skips_of(actions, "p 1 a withdrawn", lag: 3)
+    == Skips { runs: [], doubtful: [3], in_lag: [5] }
 }
 
 test "a later event that couldn't have undone it leaves no doubt" {
   later = each("withdraw p 1", "publish p 1 c", "remove p 1", "publish p 2 a")
   expect skips_of("publish p 1 a, publish p 1 b, {later}", "p 1 a", lag: 1)
-    == Skips { runs: [[2]], doubtful: [] }
+    == Skips { runs: [[2]], doubtful: [], in_lag: [3] }
 }
 
 test "one file is enough to show that a package's removal was missed" {
@@ -116,4 +117,24 @@ test "an entry that's foreign, or that the mirror could have had earlier, doesn'
   )
   expect skips_at("publish q 1 b, publish p 1 a, {later}", mirror)
     == Skips { runs: [], doubtful: [2] }
+}
+
+test "later events leave doubt only if they'd give the checksum and then the mark" {
+  actions = "publish p 1 a, withdraw p 1, publish p 1 b"
+  expect skips_of("{actions}, publish p 1 a, withdraw p 1", "p 1 a withdrawn", lag: 2)
+    == Skips { runs: [], doubtful: [3] }
+  expect skips_of("{actions}, withdraw p 1, publish p 1 a", "p 1 a withdrawn", lag: 2)
+    == Skips { runs: [[3]], doubtful: [], in_lag: [5] }
+}
+
+test "a restoration that changed nothing in the registry may have undone a withdrawal" {
+  expect skips_of("publish p 1 a, withdraw p 1, publish p 1 b, restore p 1", "p 1 a", lag: 2)
+    == Skips { runs: [], doubtful: [2], in_lag: [3] }
+}
+
+test "each removal of a package is missed, back to its oldest file that the mirror kept" {
+  (first, second) = each(("p 1 a", "p 2 b"), ("p 2 b", "p 1 a"))
+  actions = "publish p 1 c, publish {first}, remove-package p, remove-package p, publish {second}"
+  runs = skips_of("{actions}, remove-package p", "p 1 a\np 2 b").runs
+  expect runs.flat_map(run => run) == [3, 4, 6]
 }

@@ -85,18 +85,3 @@ pub fn Timeline.spans_of(self, wanted: Entry?, head: Size) -> List<Span> {
   if current == wanted { found.push(Span { first: since, last: head }) }
   found
 }
-
-// The file's entry at `position`, and each that it had later.
-pub fn Timeline.entries_since(self, position: Size) -> List<Entry?> {
-  claim every at: Int {
-    if at >= position { result.has(entry_in(@changes, at)) }
-  }
-
-  var entries: List<Entry?> = [none]
-  for change in @changes {
-    if change.position <= position { entries.clear() }
-    entries.push(change.entry)
-  }
-
-  entries
-}

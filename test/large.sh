@@ -49,6 +49,12 @@ echo 'flap 1 aa' > mirror
 check 0
 expect_line 'CURRENT: the mirror matches the registry.'
 
+# The mirror kept all of those files, so each one shows that every later removal was missed.
+awk '$2 == "publish" { print $3, $4, $5 }' journal > mirror
+check 1
+expect_line '    5 remove-package spam'
+expect_line '    399997 remove-package spam'
+
 # Every entry is foreign, and has a checksum that many files share.
 awk 'BEGIN { for (i = 1; i <= 100000; i++) print "other", i, "bb" }' > mirror
 check 1
