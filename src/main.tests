@@ -189,6 +189,20 @@ test "a skipped removal doesn't pass for ordinary lag" with scenarios {
   })
 }
 
+// The mirror has p 1, so it applied event 2.
+test "two gaps aren't joined across a publication that the mirror has" with scenarios {
+  journal = "1 publish q 1 aa\n2 publish p 1 bb\n3 remove p 1\n4 publish q 2 cc"
+  with_files(journal, "p 1 bb\nq 2 cc", () => {
+    expect run_command("journal mirror").stdout.contains("""
+      Skipped runs of events:
+        1 (1 event, 1 plainly missed)
+          1 publish q 1 aa
+        3 (1 event, 1 plainly missed)
+          3 remove p 1
+      """)
+  })
+}
+
 test "only the case of a hex checksum is ignored" with scenarios {
   (published, held, is_same) = each(
     ("ab12", "AB12", true),
