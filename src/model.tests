@@ -252,11 +252,18 @@ fn World.is_unreflected(self, mirror: State, word: LastWord) -> Bool {
   not word.aspect.is_same(@states[word.at], mirror, word.file)
 }
 
-// All that a mirror could list for the file, whichever of the events up to `until` it applied, so
-// long as they include `applied`.
-fn World.outcomes(self, file: Str, until: Int, applied: Int? = none) -> List<State> {
+// Some choice of the events gives what the mirror has for the file. The choice has to include
+// `applied`, and leave out those that `is_skipped` picks.
+fn World.can_give(
+  self,
+  mirror: State,
+  file: Str,
+  is_skipped: fn(Int) -> Bool,
+  applied: Int? = none,
+) -> Bool {
   var outcomes: List<State> = [Map()]
-  for at in @touching[file].filter(at => at <= until) {
+  for at in @touching[file] {
+    if is_skipped(at) { continue }
     var states = copy outcomes
     if at == applied { outcomes.clear() }
     for edit state in states {
@@ -265,27 +272,25 @@ fn World.outcomes(self, file: Str, until: Int, applied: Int? = none) -> List<Sta
     }
   }
 
-  outcomes
+  outcomes.any(state => state.get(file) == mirror.get(file))
 }
 
-// The first position by which a mirror could have each entry that isn't foreign.
-fn World.progress(self, mirror: State) -> Int {
-  files = mirror.keys().filter(file => not @correct_at(mirror, file).is_empty())
-  @positions().partition_point(
-    at => files.any(file => @outcomes(file, at).all(state => state.get(file) != mirror.get(file)))
+// The same for each file that isn't foreign. This knows nothing of the program's rules.
+fn World.is_possible(
+  self,
+  mirror: State,
+  is_skipped: fn(Int) -> Bool,
+  applied: Int? = none,
+) -> Bool {
+  all_files().all(
+    file => @can_give(mirror, file, is_skipped, applied) or @correct_at(mirror, file).is_empty()
   )
 }
 
-// The events that the mirror went past, and can't have applied to some file that isn't foreign.
-// This tries the ways of getting the listing, and knows nothing of the program's rule.
+// The events that the mirror can't have stopped at, and can't have applied.
 fn World.plainly_missed(self, mirror: State) -> List<Int> {
-  files = all_files().filter(file => not @correct_at(mirror, file).is_empty())
-  @positions()[..@progress(mirror)].filter(
-    at => files.any(
-      file => @touching[file].has(at)
-        and @outcomes(file, @head(), at).all(state => state.get(file) != mirror.get(file))
-    )
-  )
+  reached = @positions().partition_point(stop => not @is_possible(mirror, at => at > stop))
+  @positions()[..reached].filter(at => not @is_possible(mirror, _ => false, applied: at))
 }
 
 // The mirror has what the event left, and the registry had something else from `since` until then.
@@ -300,6 +305,9 @@ fn World.skips(self, mirror: State, position: Int, missed: [Int]) -> (List<List<
   for at in 1..=position {
     here = last_words.filter(word => word.at == at)
     if missed.has(at) {
+      // The mirror could have skipped the whole of each run.
+      first = runs[runs.size - 1].first() else at
+      if not @is_possible(mirror, other => first <= other <= at) { runs.push([]) }
       runs[runs.size - 1].push(at)
     } else if here.any(word => @is_unreflected(mirror, word)) {
       doubtful.push(at)
