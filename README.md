@@ -64,8 +64,9 @@ leaves out look foreign, and the repair list deletes them.
   mark or presence, and the mirror has something else. But the mirror may not have reached it, or may
   have applied it along with a later event that undid it.
 - **A skipped run** goes from one plainly missed event to another, and ends at an event that looks
-  applied. That's a guess at the gap, since events that later ones undid leave no trace. The real gap
-  may be wider, or be several, and one gap may show as several runs.
+  applied. It never takes in all the events that could have given the mirror one of its entries. It's
+  still a guess at the gap, since events that later ones undid may leave no trace. The real gap may be
+  wider, or be several, and one gap may show as several runs.
 - **An entry that's ahead** only became correct after the position.
 - **A foreign entry** was never correct: its checksum is unknown or another file's, or it's marked
   withdrawn and never was.

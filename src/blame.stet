@@ -2,6 +2,7 @@
 import ./journal { Action, Event, entry_at }
 import ./listing { Entry, FileId, Listing }
 import ./registry { Registry }
+import ./spans { Span }
 
 pub fn sets_contents(event: Event) -> Bool {
   match event.action {
@@ -91,6 +92,32 @@ proof fn entry_has_a_source(events: [Event], applied: [Int], until: Int, id: Fil
   if until > 0 { entry_has_a_source(events, applied, until - 1, id) }
 }
 
+// From the first to the last of the events that could have given a mirror an entry's checksum, and
+// then its mark if it's withdrawn.
+data Sources { publications: Span, withdrawals: Span? = none }
+
+fn span_around(sources: [Size]) -> Span {
+  (some(first), some(last)) =
+    (sources.min(), sources.max()) else panic("an entry that the registry listed has a source")
+  Span { first, last }
+}
+
+// This is none for a foreign entry.
+fn sources_of(registry: Registry, id: FileId, entry: Entry) -> Sources? {
+  if last_correct(registry, id, entry) is none { return none }
+  publications = registry.positions_of(id, :publish(id, entry.checksum))
+  published = span_around(publications)
+  if not entry.is_withdrawn { return Sources { publications: published } }
+
+  // A publication clears the mark, so the withdrawal has to follow it.
+  withdrawals =
+    span_around(registry.positions_of(id, :withdraw(id)).filter(at => at > published.first))
+  Sources {
+    publications: span_around(publications.filter(at => at < withdrawals.last)),
+    withdrawals,
+  }
+}
+
 // The first position at which a mirror could have this entry, or none if it's foreign.
 fn first_chance(registry: Registry, id: FileId, held: Entry) -> Size? {
   spec events = registry.events
@@ -98,13 +125,8 @@ fn first_chance(registry: Registry, id: FileId, held: Entry) -> Size? {
     every at in 0..first { needs_later_event(events, at, id, held) }
   }
 
-  if last_correct(registry, id, held) is none { return none }
-  var first = registry.positions_of(id, :publish(id, held.checksum)).min()
-    else panic("an entry that was listed was published")
-  if held.is_withdrawn {
-    first = registry.positions_of(id, :withdraw(id)).filter(at => at > first).min()
-      else panic("an entry that was marked was withdrawn after it was published")
-  }
+  sources = try sources_of(registry, id, held)
+  first = (sources.withdrawals else sources.publications).first
 
   prove every at: Int, applied: List<Int> {
     if 0 <= at < first { entry_after(events, applied, at, id) != held }
@@ -203,8 +225,9 @@ fn cutoffs_of(registry: Registry, id: FileId, held: Entry?) -> Cutoffs? {
     }
   }
 
-  last = try last_correct(registry, id, held)
   entry = held else {
+    last = last_correct(registry, id, none) else panic("lacking a file is correct at position 0")
+
     prove every at: Int, applied: List<Int> {
       if last < at <= events.size
           and applied.has(at)
@@ -219,12 +242,8 @@ fn cutoffs_of(registry: Registry, id: FileId, held: Entry?) -> Cutoffs? {
     return Cutoffs { contents: last, mark: registry.head() }
   }
 
-  // A publication clears the mark, so it only leads to a withdrawn entry if a withdrawal follows.
+  published = (try sources_of(registry, id, entry)).publications.last
   marked = registry.positions_of(id, marking(id, entry)).max() else 0
-  published = registry.positions_of(id, :publish(id, entry.checksum))
-      .filter(at => not entry.is_withdrawn or at < marked)
-      .max()
-    else panic("an entry that was listed was published")
 
   prove are_last_sources(events, id, entry, published, marked)
   prove every at: Int, applied: List<Int> {
@@ -294,4 +313,16 @@ pub fn plainly_missed(registry: Registry, mirror: Listing) -> Set<Size> {
   var missed = unapplied(registry, mirror)
   missed.retain(at => at < reached)
   missed
+}
+
+// The mirror applied some event in each of these spans, or it couldn't have one of its entries.
+pub fn needed_spans(registry: Registry, mirror: Listing) -> List<Span> {
+  var needed = List<Span>()
+  for id, entry in mirror {
+    sources = sources_of(registry, id, entry) else continue
+    needed.push(sources.publications)
+    if sources.withdrawals is some(withdrawals) { needed.push(withdrawals) }
+  }
+
+  needed
 }

@@ -1,8 +1,8 @@
 // Groups the events that a mirror missed into runs.
 //
-// A run ends at an event that looks applied. A listing only shows that of the events that had the
-// last word on a file: its last publication or removal, and the last withdrawal or restoration
-// after that. A run carries on across the rest.
+// A run ends where skipping any more would have cost the mirror an entry that it has, or at an
+// event that looks applied. Only the events that had the last word on a file can look so: its last
+// publication or removal, and the last withdrawal or restoration after that.
 import ./blame { is_shown_missed, is_shown_passed, sets_contents }
 import ./journal { Event }
 import ./listing { Entry, Listing }
@@ -118,8 +118,22 @@ pub fn find(registry: Registry, mirror: Listing, position: Size) -> Skips {
   }
 
   missed = blame.plainly_missed(registry, mirror)
+
+  // A run that began before `needed_since[at]` can't take in `at`, as the mirror applied something
+  // between those.
+  var needed_since = List<Size>.filled(registry.head() + 1, 0)
+  if missed.size > 1 {
+    for span in blame.needed_spans(registry, mirror) { needed_since[span.last] = span.first }
+  }
+
   var runs = List<Run>(), open = List<Size>(), doubtful = List<Size>(), last_applied = 0
   for at, clue in clues_up_to(registry, mirror, position) {
+    invariant every done in open { done <= position and missed.has(done) }
+    invariant every run in runs {
+      every done in run { done <= position and missed.has(done) }
+    }
+
+    if open.first() is some(start) and start < needed_since[at] { runs.push(open.take()) }
     match clue {
       _ if missed.has(at) => open.push(at)
       :differs => doubtful.push(at)

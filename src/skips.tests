@@ -135,6 +135,23 @@ test "a restoration that changed nothing in the registry may have undone a withd
 test "each removal of a package is missed, back to its oldest file that the mirror kept" {
   (first, second) = each(("p 1 a", "p 2 b"), ("p 2 b", "p 1 a"))
   actions = "publish p 1 c, publish {first}, remove-package p, remove-package p, publish {second}"
-  runs = skips_of("{actions}, remove-package p", "p 1 a\np 2 b").runs
-  expect runs.flat_map(run => run) == [3, 4, 6]
+  expect runs_of("{actions}, remove-package p", "p 1 a\np 2 b") == "[[3, 4], [6]]"
+}
+
+test "a run can take in some of the events that could have given an entry, but not all" {
+  (twice, mirror) = each(("publish p 1 b", "p 1 b"), ("withdraw p 1", "p 1 a withdrawn"))
+  expect runs_of("publish p 1 a, publish q 1 c, {twice}, {twice}, publish q 2 d", mirror)
+    == "[[2], [5]]"
+  expect runs_of("publish p 1 a, {twice}, publish q 1 c, {twice}, publish q 2 d", mirror)
+    == "[[3, 5]]"
+  expect runs_of("publish p 1 a, publish q 1 c, {twice}, publish q 2 d, {twice}", mirror)
+    == "[[2, 4]]"
+}
+
+test "a withdrawn entry needs a publication and then a withdrawal, in that order" {
+  late = "publish q 1 c, publish p 1 a, publish q 2 d, withdraw p 1, publish p 1 a"
+  expect runs_of(late, "p 1 a withdrawn") == "[[1], [3], [5]]"
+
+  early = "publish p 1 b, withdraw p 1, publish p 1 a, publish q 1 c, withdraw p 1, remove p 1"
+  expect runs_of(early, "p 1 a withdrawn") == "[[4], [6]]"
 }
