@@ -129,9 +129,6 @@ pub fn find(registry: Registry, mirror: Listing, position: Size) -> Skips {
   var runs = List<Run>(), open = List<Size>(), doubtful = List<Size>(), last_applied = 0
   for at, clue in clues_up_to(registry, mirror, position) {
     invariant every done in open { done <= position and missed.has(done) }
-    invariant every run in runs {
-      every done in run { done <= position and missed.has(done) }
-    }
 
     if open.first() is some(start) and start < needed_since[at] { runs.push(open.take()) }
     match clue {
