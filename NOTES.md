@@ -10,11 +10,23 @@ SPEC.md is a brief, so these were decided here. The owner may want them otherwis
 - **What does "explains the most" count?** The mirror's entries. Files that the mirror lacks only
   break ties. So a mirror that stalled, and then fetched one new file, reads as having skipped all
   that lies between. And one that skipped a large removal is placed before it, with what it applied
-  afterwards read as ahead.
+  afterwards read as ahead. The removal is named as plainly missed, but it and its files still count
+  as lag. The position could instead be the one with the fewest wrong files, which would mend the first
+  case, or be kept from falling before an event that was surely applied, which would mend the second.
 - **Is an event blamed if a later one could have undone it?** Here it's listed apart from the runs, as
   one that may have been skipped, since the listing can't tell.
 - **Can a removed name be published again?** Here it can, and the repair list then fetches the new
   publication. Nothing else brings a removed file back.
+- **Is an empty listing merely behind?** Here it is, as a copy of the start, so it exits with 0. So does
+  a download that failed into a pipe. It could be refused unless the journal is empty too.
+- **Does the last line need its newline?** Here it doesn't, so a journal that's cut off in
+  `remove-package left-pad` can have `left` deleted. Asking for one would catch most such cuts.
+- **Should one bad line in a listing stop the check?** Here it does, with exit code 2 and no report, even
+  if it's a second line for a file and has an unknown checksum. It could be flagged as foreign instead.
+- **Is an entry foreign if a skip explains it?** Here it is, if it was never correct. A mirror that skips
+  a file's second publication and applies its withdrawal gets a foreign entry, and no skipped run.
+- **May a name have invisible characters?** Here it may, such as a zero-width space, and they're printed
+  as they are. They could be refused or escaped.
 
 ## Rules that must always hold
 1. A faithful copy of any past state of the registry is never called broken.
@@ -41,5 +53,8 @@ SPEC.md is a brief, so these were decided here. The owner may want them otherwis
   checksum is hex if what follows its last colon, or all of it if it has none, is one or more hex
   digits. Other checksums, and all names, have to match exactly.
 - A file that the mirror has as it was both before and after its position counts as left wrong by a
-  skip, and not as ahead. But the event is only listed as one that may have been skipped.
+  skip, and not as ahead. But on that file's evidence, the event is only listed as one that may have
+  been skipped.
+- Each file is judged by itself, so a skip that only shows by comparing the files of a removed package
+  isn't called plainly missed.
 - Repairs are listed with deletions first, and then by name.

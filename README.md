@@ -33,8 +33,8 @@ Build it with `stet build`, and run it:
 mirror's entries was correct. The listing may be `-`, for standard input.
 
 It exits with 0 if the mirror is current or merely behind, 1 if it's broken, 2 for bad input or
-arguments, and 3 if its output was lost. Two million events and as many entries take about 5 seconds
-and 1.7 GB.
+arguments, and 3 if its output was lost. Two million events and as many entries take 5 to 15 seconds
+and 1.5 to 3 GB, depending on the listing's order and how much of it is wrong.
 
 ## Inputs
 Both are lines of words, with no comments. The journal's serials are positive and rise, and may have
@@ -71,7 +71,9 @@ leaves out look foreign, and the repair list deletes them.
 - **A foreign entry** was never correct: its checksum is unknown or another file's, or it's marked
   withdrawn and never was.
 - **The repairs** are `delete`, `withdraw`, `restore` and `fetch`, which replaces any copy that the
-  mirror has. The names after `delete` may come from the mirror, so don't trust them as paths.
+  mirror has, and ends in `withdrawn` if the file has to be marked. The names after `delete` may come
+  from the mirror, so don't trust them as paths. Don't retype them either, since one can look just like
+  a good file's.
 
 ## What's proved
 These hold whenever the program finishes. They're about each line that's read and about the findings,
@@ -94,10 +96,11 @@ each position, and the rest takes that on trust.
   own entry and spans, and is rightly classed as foreign, ahead, or correct only before the position
   and perhaps again after it. The report lists that last kind as left wrong by a skip.
 - An event that's called plainly missed is about a file that no mirror which applied it could list as
-  this one does, whatever else it skipped and however far it got. That supposes a mirror that applies
-  events in order, and passes over a withdrawal or restoration of a file that it lacks. One that loses
-  or changes a file by itself can look as if it missed an event. That missed events are found at all is
-  only tested.
+  this one does, whatever else it skipped and however far it got. The mirror also has an entry that it
+  couldn't without a later event, and neither file is foreign. That supposes a mirror that applies
+  events in order, and passes over a withdrawal or restoration of a file that it lacks. One that loses,
+  changes or fetches a file by itself can look as if it missed an event. That missed events are found
+  at all is only tested.
 - Applying the repair list gives exactly the registry's current listing. It names no file twice, and
   none that was already right. If a file or its package was removed, and the file wasn't published
   again, the only repair for it is `delete`.
@@ -107,9 +110,11 @@ The runtime enforces that only the two operands are read, by the limits in packa
 ## What's only tested
 - Splitting the inputs into lines and passing each one on, and refusing an input whose read fails.
 - The printed text, including the serials that stand for positions, and the exit codes.
-- Which events are listed as missed or in doubt, and how they're grouped into runs. Runs are compared
-  with a model of the same rule. They're checked against the real gap only for a mirror with one gap,
-  whose position is taken to be the journal's end. There the gap gives at most one run, inside it.
+- That every skip which a single file shows is called plainly missed, and that skipping a whole run
+  could leave each file as the mirror has it. The model finds both by trying every choice of events.
+- Which events are in doubt, and which look applied and so end a run. Those are compared with a model
+  of the same rule. Runs are checked against the real gap only for a mirror with one gap, whose position
+  is taken to be the journal's end. There the gap gives at most one run, inside it.
 - The lag's counts, the reason given for a foreign entry, the order of lines, and that a wrong mark is
   mended without a fetch.
 - That the program doesn't crash. Indexes and sums that aren't proved safe are checked as it runs.

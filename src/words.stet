@@ -12,7 +12,7 @@ spec fn is_safe(text: Str) -> Bool {
 pub spec fn is_printable(line: [u8]) -> Bool { line.utf8() is some(text) and is_safe(text) }
 
 // The words end up in a report on the operator's terminal, and a mirror isn't trusted, so a line
-// with anything that could move the cursor or hide text is refused.
+// with anything that could move the cursor or reorder text is refused. Invisible characters aren't.
 pub fn of(line: [u8]) -> List<Str> {
   claim succeeds == is_printable(line)
   claim if succeeds {
