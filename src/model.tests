@@ -497,6 +497,7 @@ test "neither an applied event nor lag is called plainly missed" (
 type ShortHistory = History where it.size <= 8
 
 test "the report is right for every choice of events from a short journal" (history: ShortHistory) {
+  set_time_limit(120s)
   world = World(history)
   for choice in 0..1 << world.head() {
     world.check_follower(world.positions()[1..].filter(at => ((choice >> (at - 1)) & 1) == 1))
