@@ -15,7 +15,7 @@ fn refused(message: Str) -> CommandResult {
 }
 
 test "the listing comes from a file or from standard input" with scenarios {
-  with_files("1 publish pad 1 aa\r\n2 publish pad 2 bb", "pad 1 aa\r\n", () => {
+  with_files("1 publish pad 1 aa\r\n2 publish pad 2 bb\n", "pad 1 aa\r\n", () => {
     expected = printed(0, """
       BEHIND: the mirror is a faithful copy of a past state.
       Position: 1, which explains 1 of 1 entry.
@@ -25,12 +25,24 @@ test "the listing comes from a file or from standard input" with scenarios {
         fetch pad 2 bb
       """)
     expect run_command("journal mirror") == expected
-    expect run_command("journal -", input: "pad 1 aa") == expected
+    expect run_command("journal -", input: "pad 1 aa\n") == expected
+  })
+}
+
+test "a byte-order mark is dropped, but only at an input's start" with scenarios {
+  with_files("\u{feff}1 publish pad 1 aa\n", "\u{feff}pad 1 aa\n\u{feff}pad 1 aa\n", () => {
+    expect run_command("journal mirror --show repairs") == printed(1, "delete \u{feff}pad 1")
+  })
+}
+
+test "a carriage return is refused unless it's just before a newline" with scenarios {
+  with_files("1 publish pad 1 aa\n", each("pad 1 aa\r\r\n", "pad 1\raa\n"), () => {
+    expect run_command("journal mirror") == refused("mirror:1: the line has a control character")
   })
 }
 
 test "a current mirror needs no repairs" with scenarios {
-  with_files("5 publish pad 1 aa\n7 withdraw pad 1\n9 restore pad 1", "pad 1 AA", () => {
+  with_files("5 publish pad 1 aa\n7 withdraw pad 1\n9 restore pad 1\n", "pad 1 AA\n", () => {
     expect run_command("journal mirror") == printed(0, """
       CURRENT: the mirror matches the registry.
       Position: 9, which explains 1 of 1 entry. The earliest that fits as well is 5.
@@ -101,7 +113,7 @@ test "says why an entry is foreign, and when one that's ahead is correct" with s
     60 withdraw q 1
     70 restore q 1
     """
-  with_files(journal, "p 1 a\np 2 b\np 3 c withdrawn\nq 1 d\nr 1 b", () => {
+  with_files("{journal}\n", "p 1 a\np 2 b\np 3 c withdrawn\nq 1 d\nr 1 b\n", () => {
     expect run_command("journal mirror") == printed(1, """
       BROKEN: delay can't explain 3 files.
       Position: 30, which explains 2 of 5 entries. The earliest that fits as well is 20.
@@ -136,7 +148,7 @@ test "an event that a later one may have undone isn't called plainly missed" wit
     5 remove p 1
     6 publish q 1 c1
     """
-  with_files(journal, "s 1 b1\ns 2 b2\nq 1 c1", () => {
+  with_files("{journal}\n", "s 1 b1\ns 2 b2\nq 1 c1\n", () => {
     expect run_command("journal mirror") == printed(1, """
       BROKEN: delay can't explain 2 files.
       Position: 3, which explains 2 of 3 entries.
@@ -163,8 +175,8 @@ test "an event that a later one may have undone isn't called plainly missed" wit
 
 // This mirror skipped event 2, applied event 3, and hasn't reached event 4 yet.
 test "an event that the mirror may not have reached isn't called plainly missed" with scenarios {
-  journal = "1 publish p 1 aa\n2 withdraw p 1\n3 publish q 1 bb\n4 remove p 1"
-  with_files(journal, "p 1 aa\nq 1 bb", () => {
+  journal = "1 publish p 1 aa\n2 withdraw p 1\n3 publish q 1 bb\n4 remove p 1\n"
+  with_files(journal, "p 1 aa\nq 1 bb\n", () => {
     text = run_command("journal mirror").stdout
     expect not text.contains("plainly missed)\n    4 remove p 1\n")
     expect text.contains("Events that may have been skipped:\n  4 remove p 1\n")
@@ -174,16 +186,16 @@ test "an event that the mirror may not have reached isn't called plainly missed"
 // This mirror skipped the withdrawal, and no later event could have undone it.
 test "a later event about the same file doesn't hide a skip" with scenarios {
   later = each("4 publish q 2 cc\n5 publish p 1 dd", "4 remove p 1", "4 withdraw p 1")
-  journal = "1 publish p 1 aa\n2 withdraw p 1\n3 publish q 1 bb\n{later}"
-  with_files(journal, "p 1 aa\nq 1 bb", () => {
+  journal = "1 publish p 1 aa\n2 withdraw p 1\n3 publish q 1 bb\n{later}\n"
+  with_files(journal, "p 1 aa\nq 1 bb\n", () => {
     expect run_command("journal mirror").stdout
       .contains("Skipped runs of events:\n  2 (1 event, 1 plainly missed)\n    2 withdraw p 1\n")
   })
 }
 
 test "a skipped removal doesn't pass for ordinary lag" with scenarios {
-  journal = "1 publish bad 1 aa\n2 publish bad 2 bb\n3 remove-package bad\n4 publish q 1 cc"
-  with_files(journal, "bad 1 aa\nbad 2 bb\nq 1 cc", () => {
+  journal = "1 publish bad 1 aa\n2 publish bad 2 bb\n3 remove-package bad\n4 publish q 1 cc\n"
+  with_files(journal, "bad 1 aa\nbad 2 bb\nq 1 cc\n", () => {
     expect run_command("journal mirror").stdout
       .contains("Events in the lag that were plainly missed:\n  3 remove-package bad\n\n")
   })
@@ -191,8 +203,8 @@ test "a skipped removal doesn't pass for ordinary lag" with scenarios {
 
 // The mirror has p 1, so it applied event 2.
 test "two gaps aren't joined across a publication that the mirror has" with scenarios {
-  journal = "1 publish q 1 aa\n2 publish p 1 bb\n3 remove p 1\n4 publish q 2 cc"
-  with_files(journal, "p 1 bb\nq 2 cc", () => {
+  journal = "1 publish q 1 aa\n2 publish p 1 bb\n3 remove p 1\n4 publish q 2 cc\n"
+  with_files(journal, "p 1 bb\nq 2 cc\n", () => {
     expect run_command("journal mirror").stdout.contains("""
       Skipped runs of events:
         1 (1 event, 1 plainly missed)
@@ -214,7 +226,7 @@ test "only the case of a hex checksum is ignored" with scenarios {
     ("sha256:ab12", "ab12", false),
     ("0ab12", "ab12", false),
   )
-  with_files("1 publish pad 1 {published}", "pad 1 {held}", () => {
+  with_files("1 publish pad 1 {published}\n", "pad 1 {held}\n", () => {
     outcome = run_command("journal mirror")
     expect outcome.exit_code == if is_same { 0 } else { 1 }
     expect outcome.stdout.contains("pad 1 {held}: the journal never had this checksum") != is_same
@@ -227,7 +239,7 @@ test "a bad line is refused, with its file and number" with scenarios {
       == refused("mirror:2: expected PACKAGE FILE CHECKSUM, and then `withdrawn` or nothing")
     expect run_command("mirror journal")
       == refused("mirror:2: expected a serial number from 1 to 9223372036854775807")
-    expect run_command("journal -", input: "pad 1 \u{1b}c")
+    expect run_command("journal -", input: "pad 1 \u{1b}c\n")
       == refused("standard input:1: the line has a control character")
   })
 }
@@ -240,7 +252,7 @@ test "a journal that restores a removed package gets no repair list" with scenar
 }
 
 test "a missing file or operand is refused" with scenarios {
-  with_files("", "", () => {
+  with_files("1 publish pad 1 aa\n", "", () => {
     expect run_command(each("x mirror", "journal x")) == refused("x: no such file or folder")
     expect run_command("journal").exit_code == 2
     expect run_command("--help").stdout.contains("usage")
@@ -262,7 +274,7 @@ test "an input that can't be read to its end is refused" with scenarios {
 
 test "a very long line is read whole" with scenarios {
   long = "x".repeat(100_000)
-  with_files("1 publish pad 1 {long}a", "pad 1 {long}b", () => {
+  with_files("1 publish pad 1 {long}a\n", "pad 1 {long}b\n", () => {
     expect run_command("journal mirror --show repairs") == printed(1, "fetch pad 1 {long}a")
   })
 }
