@@ -291,6 +291,36 @@ test "the command's report and exit code are the model's" (
   })
 }
 
+fn cut_off(name: Str, line_number: Int) -> CommandResult {
+  refused("{name}:{line_number}: the last line has no newline, so the input may have been cut off")
+}
+
+const two_files = "1 publish left 1.0 aa11\n2 publish left-pad 1.0 bb22\n"
+
+test "a journal that's cut off in a package's name doesn't have another deleted" with scenarios {
+  with_files("{two_files}3 remove-package left", "left 1.0 aa11\n", () => {
+    expect run_command("journal mirror --show repairs") == cut_off("journal", 3)
+  })
+}
+
+test "a listing that's cut off in a checksum doesn't have a file called foreign" with scenarios {
+  with_files(two_files, "", () => {
+    expect run_command("journal -", input: "left 1.0 aa11\nleft-pad 1.0 bb")
+      == cut_off("standard input", 2)
+  })
+}
+
+test "a line that ends in CRLF is whole" with scenarios {
+  journal = "{two_files}3 remove-package left-pad\n".replace("\n", "\r\n")
+  with_files(journal, "left 1.0 aa11\r\n", () => {
+    expect run_command("journal mirror") == printed(0, """
+      CURRENT: the mirror matches the registry.
+      Position: 3, which explains 1 of 1 entry. The earliest that fits as well is 1.
+      Lag: none.
+      """)
+  })
+}
+
 test "lost output has its own exit code" with scenarios {
   with_files("1 publish pad 1 aa\n", "", () => {
     process = start_command("journal mirror")
