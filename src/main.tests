@@ -321,6 +321,51 @@ test "a line that ends in CRLF is whole" with scenarios {
   })
 }
 
+type Source = journal_file | listing_file | standard_input
+
+// Runs the command on the example, but with `input` in place of what this source would give.
+fn expect_cut_off(source: Source, view: report.View, input: [u8]) {
+  with_files(example_journal.utf8_lossy(), example_mirror.utf8_lossy(), () => {
+    (name, operands) = match source {
+      :journal_file => ("export", "export mirror")
+      :listing_file => ("export", "journal export")
+      :standard_input => ("standard input", "journal -")
+    }
+
+    scenarios.write_file("export", input)
+    expect run_command("{operands} --show {view.name}", input: input)
+      == cut_off(name, input.count(byte => byte == '\n') + 1)
+  })
+}
+
+test "a good input that's cut anywhere inside a line is refused" (
+  source: Source,
+  view: report.View,
+  has_crlf: Bool,
+  position: u16,
+) with scenarios {
+  example = if source is :journal_file { example_journal } else { example_mirror }
+  whole = example.replace("\n", if has_crlf { "\r\n" } else { "\n" })
+  last = Int(position) % whole.size
+  if whole[last] != '\n' { expect_cut_off(source, view, whole[..last + 1]) }
+}
+
+type NotNewline = u8 where it != '\n'
+
+test "an input with no final newline is called cut off, whatever else is wrong with it" (
+  source: Source,
+  view: report.View,
+  lines: List<List<u8>>,
+  last: NotNewline,
+) with scenarios {
+  expect_cut_off(source, view, lines.join("\n") + [last])
+}
+
+test "a lone byte-order mark, a blank, or half a character isn't a whole line" with scenarios {
+  input = each("\u{feff}".bytes, " ".bytes, "\n\r".bytes, "caf\u{e9}".bytes[..4])
+  expect_cut_off(each(Source.all), :report, input)
+}
+
 test "lost output has its own exit code" with scenarios {
   with_files("1 publish pad 1 aa\n", "", () => {
     process = start_command("journal mirror")
