@@ -20,6 +20,8 @@ Options is cli.Cli { journal as "JOURNAL", listing as "LISTING", show as "--show
 
 type Failure = bad_input(Text) | write_failed(Text)
 
+const byte_order_mark = "\u{feff}"
+
 // Passes each line to `add_line`, and says where it was if that refuses one.
 fn read_lines(
   path: Path?,
@@ -27,17 +29,26 @@ fn read_lines(
 ) {
   reader = io.reader_or_stdin(path) catch e { fail Failure.bad_input(e.unquoted()) }
   name = copy reader.name
-  var line_number = 0
-  reader.each_line(line => {
-    line_number += 1
-    add_line(line)
-  }) catch e {
-    fail Failure.bad_input(match e {
-      words.Problem(problem) => "{name}:{line_number}: {problem.message}"
-      journal.Problem(problem) => "{name}:{line_number}: {problem.message}"
-      listing.Problem(problem) => "{name}:{line_number}: {problem.message}"
-      io.Error(error) => error.unquoted()
-    })
+  contents = reader.read_all() catch e { fail Failure.bad_input(e.unquoted()) }
+
+  // Part of a line can be a good line that says something else, such as a shorter package's name.
+  if not contents.is_empty() and not contents.ends_with("\n") {
+    place = "{name}:{contents.count(byte => byte == '\n') + 1}"
+    fail Failure.bad_input(
+      "{place}: the last line has no newline, so the input may have been cut off"
+    )
+  }
+
+  for index, line in (contents.strip_prefix(byte_order_mark) else contents).lines() {
+    add_line(line) catch e {
+      message = match e {
+        words.Problem(problem) => problem.message
+        journal.Problem(problem) => problem.message
+        listing.Problem(problem) => problem.message
+      }
+
+      fail Failure.bad_input("{name}:{index + 1}: {message}")
+    }
   }
 }
 
