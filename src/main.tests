@@ -366,6 +366,28 @@ test "a lone byte-order mark, a blank, or half a character isn't a whole line" w
   expect_cut_off(each(Source.all), :report, input)
 }
 
+const no_events = "journal: the journal has no events, so there's nothing to compare with"
+
+test "an empty journal doesn't have the whole mirror deleted" with scenarios {
+  with_files("", "left 1.0 aa11\nleft-pad 1.0 bb22\n", () => {
+    expect run_command("journal mirror") == refused(no_events)
+  })
+}
+
+test "an empty listing is merely behind" with scenarios {
+  with_files(two_files, "", () => {
+    expect run_command(each("journal mirror", "journal -")) == printed(0, """
+      BEHIND: the mirror is a faithful copy of a past state.
+      Position: 0, which explains 0 of 0 entries.
+      Lag: 2 events (1-2), which alone leaves 2 files out of date.
+
+      Repairs:
+        fetch left 1.0 aa11
+        fetch left-pad 1.0 bb22
+      """)
+  })
+}
+
 test "lost output has its own exit code" with scenarios {
   with_files("1 publish pad 1 aa\n", "", () => {
     process = start_command("journal mirror")
