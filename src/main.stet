@@ -20,6 +20,9 @@ Options is cli.Cli { journal as "JOURNAL", listing as "LISTING", show as "--show
 
 type Failure = bad_input(Text) | write_failed(Text)
 
+// Nothing is said about a mirror unless there's a journal to compare it with.
+claim before report.render(_, history, _, _) { history.events.size > 0 }
+
 const byte_order_mark = "\u{feff}"
 
 // Passes each line to `add_line`, and says where it was if that refuses one.

@@ -374,6 +374,23 @@ test "an empty journal doesn't have the whole mirror deleted" with scenarios {
   })
 }
 
+table Blank | line: Str {
+  empty     | "\n"
+  crlf      | "\r\n"
+  spaces    | " \t \n"
+}
+
+test "a journal of blank lines is refused, whatever the listing holds" (
+  blanks: List<Blank>,
+  view: report.View,
+  noise: List<u8>,
+) with scenarios {
+  with_files(each("", "\u{feff}\n") + blanks.map(blank => blank.line).join(""), "", () => {
+    scenarios.write_file("mirror", each("".bytes, example_mirror, noise))
+    expect run_command("journal mirror --show {view.name}") == refused(no_events)
+  })
+}
+
 test "an empty listing is merely behind" with scenarios {
   with_files(two_files, "", () => {
     expect run_command(each("journal mirror", "journal -")) == printed(0, """
