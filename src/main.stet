@@ -56,11 +56,20 @@ fn read_lines(
 }
 
 fn read_journal(file: cli.File) -> Registry {
+  claim every registry.replay(_) returned replayed { succeeds == (replayed.events.size > 0) }
+
   var events = List<Event>()
   read_lines(file.path(), line => journal.add_line(edit events, line))
-  registry.replay(events) catch e {
+  history = registry.replay(events) catch e {
     fail Failure.bad_input("{file}: `{e.event}` names a file that was removed or never published")
   }
+
+  // A failed export looks like this, and would have every file in the mirror deleted.
+  if history.events.is_empty() {
+    fail Failure.bad_input("{file}: the journal has no events, so there's nothing to compare with")
+  }
+
+  history
 }
 
 fn read_listing(path: Path?) -> Listing {

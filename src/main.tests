@@ -287,7 +287,12 @@ test "the command's report and exit code are the model's" (
   case = model.case_of(history, stop, damage)
   with_files(case.journal, case.listing, () => {
     exit_code: u8 = if case.report.starts_with("BROKEN") { 1 } else { 0 }
-    expect run_command("journal mirror") == CommandResult { exit_code, stdout: case.report }
+    expect run_command("journal mirror")
+      == if case.journal.is_empty() {
+        refused(no_events)
+      } else {
+        CommandResult { exit_code, stdout: case.report }
+      }
   })
 }
 
