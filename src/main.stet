@@ -23,6 +23,16 @@ type Failure = bad_input(Text) | write_failed(Text)
 // Nothing is said about a mirror unless there's a journal to compare it with.
 claim before report.render(_, history, _, _) { history.events.size > 0 }
 
+// Nor if either input stops in the middle of a line. There's no other way to read one.
+claim before report.render(_, _, _, _) {
+  every io.Reader.read_all(_, _) returned contents {
+    contents.is_empty() or contents.last() == '\n'
+  }
+}
+
+claim never uses files except [io.reader_or_stdin, io.Reader.read_all]
+claim never uses Stdin except [io.reader_or_stdin, io.Reader.read_all]
+
 const byte_order_mark = "\u{feff}"
 
 // Passes each line to `add_line`, and says where it was if that refuses one.
