@@ -410,6 +410,60 @@ test "an empty listing is merely behind" with scenarios {
   })
 }
 
+test "the deletion of a name with an invisible character is spelled out" with scenarios {
+  with_files("1 publish left 1.0 aa11\n", "left 1.0 aa11\nle\u{200b}ft 1.0 ffff\n", () => {
+    expect run_command("journal mirror") == printed(1, """
+      BROKEN: delay can't explain 1 file.
+      Position: 1, which explains 1 of 2 entries.
+      Lag: none.
+
+      Foreign entries:
+        le\u{200b}ft 1.0 ffff: the journal never had this checksum
+
+      Repairs with characters outside ASCII:
+        delete le\\u\{200b}ft 1.0
+
+      Repairs:
+        delete le\u{200b}ft 1.0
+      """)
+  })
+}
+
+test "a look-alike name is spelled out in the report, and exact in the other views" with scenarios {
+  journal = """
+    1 publish left 1.0 aa11
+    2 publish l\u{435}ft 1.0 bad0
+    3 remove-package l\u{435}ft
+    4 publish zip 1.0 cc33
+    5 publish caf\u{e9} 2.0-\u{1f4e6} dd44
+    """
+  with_files("{journal}\n", "left 1.0 aa11\nl\u{435}ft 1.0 bad0\n", () => {
+    expect run_command("journal mirror") == printed(0, """
+      BEHIND: the mirror is a faithful copy of a past state.
+      Position: 2, which explains 2 of 2 entries.
+      Lag: 3 events (3-5), which alone leaves 3 files out of date.
+
+      Repairs with characters outside ASCII:
+        delete l\\u\{435}ft 1.0
+        fetch caf\\u\{e9} 2.0-\\u\{1f4e6} dd44
+
+      Repairs:
+        delete l\u{435}ft 1.0
+        fetch caf\u{e9} 2.0-\u{1f4e6} dd44
+        fetch zip 1.0 cc33
+      """)
+    expect run_command("journal mirror --show repairs") == printed(0, """
+      delete l\u{435}ft 1.0
+      fetch caf\u{e9} 2.0-\u{1f4e6} dd44
+      fetch zip 1.0 cc33
+      """)
+    expect run_command("journal mirror --show spans") == printed(0, """
+      left 1.0 aa11: correct at 1-5
+      l\u{435}ft 1.0 bad0: correct at 2
+      """)
+  })
+}
+
 test "lost output has its own exit code" with scenarios {
   with_files("1 publish pad 1 aa\n", "", () => {
     process = start_command("journal mirror")
