@@ -6,10 +6,23 @@ import ./report
 import ./samples { events_of, listing_of }
 import ./skips
 
-// There are few of each, so that events often meet.
-pub type Package = p | q
-pub type Version = v1 | v2 | v3
-pub type Checksum = a | b | c
+// There are few of each, so that events often meet. The last of each isn't ASCII.
+pub table Package | word: Str {
+  p               | "p"
+  q               | "\u{440}"
+}
+
+pub table Version | word: Str {
+  v1              | "v1"
+  v2              | "v2"
+  v3              | "v2\u{200b}"
+}
+
+pub table Checksum | word: Str {
+  a                | "a"
+  b                | "b"
+  c                | "\u{1f4e6}"
+}
 
 pub type Step =
   | publish(Package, Version, Checksum)
@@ -23,11 +36,11 @@ type State = Map<Text, Text>
 
 fn Step.line(self) -> Text {
   match self {
-    :publish(package, version, checksum) => "publish {package.name} {version.name} {checksum.name}"
-    :withdraw(package, version) => "withdraw {package.name} {version.name}"
-    :restore(package, version) => "restore {package.name} {version.name}"
-    :remove(package, version) => "remove {package.name} {version.name}"
-    :remove_package(package) => "remove-package {package.name}"
+    :publish(package, version, checksum) => "publish {package.word} {version.word} {checksum.word}"
+    :withdraw(package, version) => "withdraw {package.word} {version.word}"
+    :restore(package, version) => "restore {package.word} {version.word}"
+    :remove(package, version) => "remove {package.word} {version.word}"
+    :remove_package(package) => "remove-package {package.word}"
   }
 }
 
@@ -108,7 +121,7 @@ fn World.damaged(self, stop: u8, damage: [Step]) -> State {
 
 // Every file that a step can name, in order.
 fn all_files() -> List<Text> {
-  Package.all.flat_map(package => Version.all.map(version => "{package.name} {version.name}"))
+  Package.all.flat_map(package => Version.all.map(version => "{package.word} {version.word}"))
 }
 
 fn checksum_in(state: State, file: Str) -> Str? { (try state.get(file)).cut(' ').0 }
@@ -185,6 +198,13 @@ fn World.repairs(self, mirror: State) -> List<Text> {
   }
 
   deletions + others
+}
+
+fn spelled_out(line: Str) -> Text {
+  line
+    .replace(Package.q.word, `\u{440}`)
+    .replace(Version.v3.word, `v2\u{200b}`)
+    .replace(Checksum.c.word, `\u{1f4e6}`)
 }
 
 fn World.verdict_line(self, mirror: State, position: Int) -> Text {
@@ -341,6 +361,7 @@ fn World.report(self, mirror: State) -> Text {
   stale = @files_with(mirror, position, "stale")
   ahead = @files_with(mirror, position, "ahead")
   foreign = @files_with(mirror, position, "foreign")
+  outside_ascii = @repairs(mirror).filter(line => spelled_out(line) != line)
   for (title, lines) in [
     ("Skipped runs of events", runs.flat_map(run => @run_lines(run))),
     ("Events that may have been skipped", doubtful.map(at => @event(at))),
@@ -348,6 +369,7 @@ fn World.report(self, mirror: State) -> Text {
     ("Events in the lag that were plainly missed", in_lag.map(at => @event(at))),
     ("Entries ahead of the position", ahead.map(file => @spans_line(mirror, file))),
     ("Foreign entries", foreign.map(file => @foreign_line(mirror, file))),
+    ("Repairs with characters outside ASCII", outside_ascii.map(line => spelled_out(line))),
     ("Repairs", @repairs(mirror)),
   ] {
     if not lines.is_empty() {
@@ -374,7 +396,8 @@ test "a faithful copy of any state is behind or current, and nothing is flagged"
   for state in world.states {
     text = world.output(:report, state)
     expect text.starts_with(if state == world.states.last() { "CURRENT" } else { "BEHIND" })
-    expect text.lines().all(line => not line.ends_with(":") or line == "Repairs:")
+    titles = text.lines().filter(line => line.ends_with(":"))
+    expect titles.all(title => title is "Repairs:" | "Repairs with characters outside ASCII:")
   }
 }
 
@@ -395,7 +418,7 @@ test "a checksum that the journal never had is flagged" (
 ) {
   world = World(history)
   var mirror = world.damaged(stop, [])
-  file = "{package.name} {version.name}"
+  file = "{package.word} {version.word}"
   mirror[file] = "f"
   expect world.output(:report, mirror)
     .contains("Foreign entries:\n  {file} f: the journal never had this checksum\n")
