@@ -29,6 +29,7 @@ fn full(registry: Registry, mirror: Listing, found: Diagnosis) -> Text {
     lag_line(registry, found, plan),
   ]
 
+  repair_lines = plan.map(repair => "{repair}")
   as_lines(summary)
     + section("Skipped runs of events", run_lines(registry, skipped.runs))
     + section("Events that may have been skipped", event_lines(registry, skipped.doubtful))
@@ -36,7 +37,28 @@ fn full(registry: Registry, mirror: Listing, found: Diagnosis) -> Text {
     + section("Events in the lag that were plainly missed", event_lines(registry, skipped.in_lag))
     + section("Entries ahead of the position", fault_lines(registry, found.faults, :ahead))
     + section("Foreign entries", foreign_lines(registry, found.faults))
-    + section("Repairs", plan.map(repair => "{repair}"))
+    + section("Repairs with characters outside ASCII", outside_ascii(repair_lines))
+    + section("Repairs", repair_lines)
+}
+
+// A character outside ASCII may be invisible or look like another, so its line can pass for one
+// about a good file.
+fn outside_ascii(lines: [Text]) -> List<Text> {
+  claim result.size == lines.count(line => not line.bytes.is_ascii())
+  claim every line in result { line.bytes.is_ascii() }
+
+  lines.filter(line => not line.bytes.is_ascii()).map(line => spelled_out(line))
+}
+
+fn spelled_out(line: Str) -> Text {
+  claim result.bytes.is_ascii()
+
+  var text = ""
+  for char in line.chars {
+    if Int(char) < 128 { text.push_char(char) } else { text.add("\\u\{{Int(char).hex(1)}}") }
+  }
+
+  text
 }
 
 fn as_lines(lines: [Text]) -> Text { lines.map(line => "{line}\n").join("") }

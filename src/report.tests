@@ -11,7 +11,7 @@ fn lines_under(title: Str, journal: Str, listing: Str) -> List<Text> {
   (paragraph else return []).lines()[1..].map(line => line.trim_prefix("  "))
 }
 
-const outside_ascii = "Repairs with characters outside ASCII"
+const spelled_title = "Repairs with characters outside ASCII"
 
 // Turns each `\u{…}` back into its character, and checks that it's in its one right form.
 fn read_back(spelled: Str) -> Text {
@@ -43,13 +43,13 @@ test "just the repairs that aren't ASCII are spelled out, in ASCII and in order"
     if is_published { journal.add("{index + 2} publish {line}") } else { listing.add(line) }
   }
 
-  spelled = lines_under(outside_ascii, journal, listing)
+  spelled = lines_under(spelled_title, journal, listing)
   expect spelled.all(line => line.bytes.is_ascii())
   expect spelled.map(line => read_back(line))
     == lines_under("Repairs", journal, listing).filter(line => not line.bytes.is_ascii())
 }
 
 test "ASCII is left as it is, up to its last printable character" {
-  expect lines_under(outside_ascii, "1 publish \\~\u{a0} \u{10ffff} aa", "")
+  expect lines_under(spelled_title, "1 publish \\~\u{a0} \u{10ffff} aa", "")
     == [`fetch \~\u{a0} \u{10ffff} aa`]
 }
