@@ -74,3 +74,15 @@ check 1
 expect_line "BROKEN: delay can't explain 50,000 files."
 expect_line 'Events that may have been skipped:'
 expect_line '  100000 remove back 50000'
+
+# Every repair has a character outside ASCII. Then the same listing is cut off, in a pipe.
+awk 'BEGIN { for (i = 1; i <= 500000; i++) print "caf\303\251", i, "aa" }' > mirror
+check 1
+expect_line '  delete caf\u{e9} 500000'
+[ "$(grep -cF 'delete caf\u{e9} ' out)" = 500000 ] || { echo "a repair isn't spelled out"; exit 1; }
+
+code=0
+{ cat mirror; printf 'back 1 a'; } | "$PROGRAM" journal - > out 2>&1 || code=$?
+[ "$code" = 2 ] || { echo "expected exit code 2, but got $code"; exit 1; }
+expect_line \
+  'mirrorcheck: standard input:500001: the last line has no newline, so the input may have been cut off'
