@@ -53,6 +53,15 @@ The listing has a line for each file, in any order. A withdrawn file stays liste
 **Use the whole journal, and export it after you take the listing.** Otherwise the files that it
 leaves out look foreign, and the repair list deletes them.
 
+Each line ends in LF or CRLF. An input whose last line doesn't is refused, since it may have been cut
+off, and so is a journal with no events. Two kinds of damage can't be seen, so check that the export
+and the download succeeded:
+
+- **A cut that falls just after a newline** looks like a whole input. If it's in the journal, the
+  repair list can delete good files.
+- **An empty listing** is a copy of the start, so it's merely behind, and exits with 0. A failed
+  download looks the same.
+
 ## Reading the report
 - **The position** is the serial after which the most of the mirror's entries were correct, or 0 for
   the start. A tie goes to the one at which the mirror lacks the fewest files, and then to the latest.
@@ -74,17 +83,22 @@ leaves out look foreign, and the repair list deletes them.
   mirror has, and ends in `withdrawn` if the file has to be marked. The names after `delete` may come
   from the mirror, so don't trust them as paths. Don't retype them either, since one can look just like
   a good file's.
+- **Repairs with characters outside ASCII** are repeated just before the repairs, with each such
+  character as its code point, as in `delete le\u{200b}ft 1.0`. That section is only for reading. Apply
+  the repairs themselves, which keep the exact spelling, as every other line and view does.
 
 ## What's proved
 These hold whenever the program finishes. They're about each line that's read and about the findings,
 and stop short of the printed text. `entry_at` in src/journal.stet defines what the registry listed at
 each position, and the rest takes that on trust.
 
+- No view is made if the bytes that were read from either input end in the middle of a line, or if the
+  journal has no events.
 - A line that isn't blank is refused, or adds just the entry or event that it spells. It never replaces
   an earlier one. A well-formed line is accepted if its serial rises, or its file is new to the listing.
 - Two checksums match only if they're spelled the same, or are both hex and differ only in case.
-- Once its lines are read, a journal is refused just if it withdraws or restores a file that isn't
-  there.
+- Once its lines are read, a journal is refused just if it has no events, or withdraws or restores a
+  file that isn't there.
 - A faithful copy of a past state is called behind, or current if the present state is the same.
   Anything else is called broken.
 - A file whose checksum never appeared in the journal is flagged as foreign.
@@ -104,11 +118,14 @@ each position, and the rest takes that on trust.
 - Applying the repair list gives exactly the registry's current listing. It names no file twice, and
   none that was already right. If a file or its package was removed, and the file wasn't published
   again, the only repair for it is `delete`.
+- A repair that's spelled out is in ASCII alone. That the right ones are, with the right code points,
+  is only tested.
 
 The runtime enforces that only the two operands are read, by the limits in package.stet.
 
 ## What's only tested
 - Splitting the inputs into lines and passing each one on, and refusing an input whose read fails.
+  Also that a whole input is never called cut off.
 - The printed text, including the serials that stand for positions, and the exit codes.
 - That every skip which a single file shows is called plainly missed, and that skipping a whole run
   could leave each file as the mirror has it. The model finds both by trying every choice of events.
@@ -121,4 +138,5 @@ The runtime enforces that only the two operands are read, by the limits in packa
 
 src/model.tests compares all three views with a slow model, on generated journals with gaps in their
 serials. Its mirrors are damaged at random, or skip any choice of events and stop anywhere.
+src/report.tests draws names of any characters, and reads back the repairs that are spelled out.
 test/large.sh runs the built program on half a million events.
