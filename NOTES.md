@@ -1,11 +1,13 @@
 # Notes
 
 ## Rules that must always hold
-The first nine are about inputs that aren't refused.
+The first nine are about inputs that aren't refused. With `--carries`, a state or the current listing
+means its carried part, and under `drop-withdrawn` a mirror applies a withdrawal as a removal, and any
+restoration as a publication of the checksum that the registry then had.
 
 1. A faithful copy of any past state of the registry is never called broken.
 2. A mirror that matches no past state is always called broken.
-3. A file whose checksum never appeared in the journal is always flagged as foreign.
+3. A file whose checksum never appeared in the journal is always flagged as foreign, carried or not.
 4. No position explains more of the mirror's entries than the one that's reported.
 5. Applying the repair list, as it's printed, gives exactly the registry's current listing.
 6. The repair list never brings back a removed file or package.
@@ -13,21 +15,25 @@ The first nine are about inputs that aren't refused.
    journal's events in order and did nothing else.
 8. Nor is an event that such a mirror hasn't reached yet.
 9. An event is always called plainly missed if one file shows that the mirror didn't apply it, and one
-   shows that the mirror went past it. A foreign entry shows neither.
+   shows that the mirror went past it. An entry that's foreign or outside the rules shows neither.
 10. An input that's cut off in the middle of a line never gets a verdict or a repair list.
 11. Nor does a journal with no events, whatever the listing holds.
 12. Each repair with a character outside ASCII is also spelled out in the report, in ASCII alone.
+13. An event that concerns no carried file is never missed or in doubt, and never ends a run.
+14. A rules file with no rules never gets a verdict or a repair list.
 
 ## Other rules
 - An input with no final newline is called cut off, with its last line's number, whatever else is wrong
   with it. That includes an earlier bad line, and having only blanks or a byte-order mark.
-- The journal is checked first, so if both inputs are bad, the message is about the journal.
+- The journal is checked first, then the listing and then the rules. The message is about the first
+  that's bad.
 - A journal that withdraws or restores a file that isn't there, because it was removed or never
   published, is refused.
 - Removing what isn't there, or repeating a withdrawal or a restoration, changes nothing.
 - Publishing a file that's already there replaces it, and clears its withdrawn mark.
 - A removed name may be published again, and the repair list then fetches the new publication.
-- A mirror that drops withdrawn files from its listing is treated as lacking them.
+- A mirror that drops withdrawn files from its listing is treated as lacking them, unless its rules say
+  `drop-withdrawn`.
 - A listing may repeat a line, but is refused if two lines disagree about a file. One bad or conflicting
   line stops the whole check, even if its checksum is unknown.
 - A line that isn't UTF-8, or has a control character other than a tab, is refused. Blank lines are
@@ -47,3 +53,8 @@ The first nine are about inputs that aren't refused.
   isn't called plainly missed.
 - Repairs are listed with deletions first, and then by name.
 - A backslash is ASCII, so it stays as it is in a repair that's spelled out.
+- `drop-withdrawn` counts as a rule, so it may be the only one, and it may be repeated. The rules have no
+  comments, and can't come from standard input.
+- A rule matches something even if a later line always overrides it, or the file has since been removed.
+- Under `drop-withdrawn`, an entry that's still marked after the registry restored it is mended by
+  `restore`, like any other wrong mark.
