@@ -1,0 +1,34 @@
+// A pattern for a whole name. `*` matches any run of characters, and any other matches only itself.
+
+// The text before, between and after the stars.
+type Pieces = List<Text> where it.size > 0
+
+pub type Pattern { pieces: Pieces }
+
+pub fn Pattern.new(word: Str) -> Pattern {
+  Pattern { pieces: word.split('*').map(piece => copy piece) }
+}
+
+pub Pattern is Shown {
+  fn text(self) -> Text { @pieces.join("*") }
+}
+
+// Each name that matches starts with this.
+pub fn Pattern.prefix(self) -> Str { @pieces[0] }
+
+// Each name that matches ends with this.
+pub fn Pattern.suffix(self) -> Str { @pieces[@pieces.size - 1] }
+
+pub fn Pattern.matches(self, name: [u8]) -> Bool {
+  if @pieces.size == 1 { return name == @prefix().bytes }
+  if not name.starts_with(@prefix()) or not name.ends_with(@suffix()) { return false }
+
+  // Taking each piece as early as possible leaves the most room for the rest.
+  var from = @prefix().size
+  for index in 1..@pieces.size - 1 {
+    gap = name[from..].find_bytes(@pieces[index]) else return false
+    from += gap + @pieces[index].size
+  }
+
+  from + @suffix().size <= name.size
+}
