@@ -1,0 +1,63 @@
+// The rules that say which files a mirror carries. Each line is `include PACKAGE [FILE]`,
+// `exclude PACKAGE [FILE]` or `drop-withdrawn`.
+import ./listing { Entry, FileId }
+import ./pattern { Pattern }
+import ./words
+
+pub type Verb = include | exclude
+pub data Filter { line_number: Int, verb: Verb, package: Pattern, file: Pattern? }
+
+fn Filter.matches(self, id: FileId) -> Bool {
+  @package.matches(id.package) and (@file?.matches(id.name) else true)
+}
+
+pub type Rules {
+  pub readonly filters: List<Filter> = [],
+  pub readonly drops_withdrawn: Bool = false,
+}
+
+pub fn Rules.new() -> Rules { Rules {} }
+
+pub fn Rules.is_empty(self) -> Bool { @filters.is_empty() and not @drops_withdrawn }
+
+pub table Problem | message: Str {
+  unknown_rule    | "expected include, exclude or drop-withdrawn"
+  bad_filter      | "expected PACKAGE, and then FILE or nothing, after include or exclude"
+  bad_drop        | "expected nothing after drop-withdrawn"
+}
+
+pub fn Rules.add_line(edit self, line_number: Int, line: [u8]) {
+  parts = words.of(line)
+  first = parts.first() else return
+  if first == "drop-withdrawn" {
+    if parts.size > 1 { fail Problem.bad_drop }
+    @drops_withdrawn = true
+    return
+  }
+
+  verb = Verb.from_name(first) else fail Problem.unknown_rule
+  if parts.size is not 2 | 3 { fail Problem.bad_filter }
+
+  file = parts.get(2).map(word => Pattern(word))
+  @filters.push(Filter { line_number, verb, package: Pattern(parts[1]), file })
+}
+
+// Why a mirror with these rules shouldn't have an entry.
+pub type Exclusion = excluded(line_number: Int) | not_included | dropped
+
+// This is none if the file is carried.
+pub fn Rules.file_exclusion(self, id: FileId) -> Exclusion? {
+  deciding = @filters.last_where(filter => filter.matches(id)) else {
+    return if @filters.first()?.verb == :include { :not_included } else { none }
+  }
+
+  match deciding.verb {
+    :include => none
+    :exclude => :excluded(deciding.line_number)
+  }
+}
+
+pub fn Rules.entry_exclusion(self, id: FileId, entry: Entry) -> Exclusion? {
+  if @file_exclusion(id) is some(exclusion) { return exclusion }
+  if @drops_withdrawn and entry.is_withdrawn { :dropped } else { none }
+}

@@ -1,0 +1,32 @@
+import ./samples { file, rules_of }
+
+// What the rules say of the file `pad 1.0`.
+fn exclusion_by(text: Str) -> Exclusion? { rules_of(text).file_exclusion(file("pad", "1.0")) }
+
+test "the last line that matches decides, and blank lines are counted" {
+  expect exclusion_by("exclude pad\ninclude p* 1.*\nexclude pad 2.0") is none
+  expect exclusion_by("include pad 1.0\nexclude pad\n\nexclude * *.0\ninclude zip") == :excluded(4)
+}
+
+test "a file that no line matches is carried, unless the first filter is an include" {
+  start = each("", "\n", "drop-withdrawn\n")
+  expect exclusion_by(start) is none
+  expect exclusion_by("{start}exclude zip\ninclude left") is none
+  expect exclusion_by("{start}include left\nexclude zip") == :not_included
+}
+
+test "a withdrawn entry is dropped, if nothing else leaves it out" {
+  id = file("pad", "1.0")
+  withdrawn = Entry { checksum: "aa", is_withdrawn: true }
+  expect rules_of("include pad").entry_exclusion(id, withdrawn) is none
+  expect rules_of("include pad\ndrop-withdrawn").entry_exclusion(id, withdrawn) == :dropped
+  expect rules_of("exclude pad\ndrop-withdrawn").entry_exclusion(id, withdrawn) == :excluded(1)
+  expect rules_of("include zip\ndrop-withdrawn").entry_exclusion(id, withdrawn) == :not_included
+  expect rules_of("drop-withdrawn").entry_exclusion(id, Entry { checksum: "aa" }) is none
+}
+
+test "a line with the wrong words is refused" {
+  expect rules_of(each("pad", "Include pad", "# include pad")) fails Problem.unknown_rule
+  expect rules_of(each("include", "exclude", "include pad 1.0 aa")) fails Problem.bad_filter
+  expect rules_of("drop-withdrawn pad") fails Problem.bad_drop
+}
