@@ -7,7 +7,7 @@ import ./spans { Span }
 pub fn sets_contents(event: Event) -> Bool {
   match event.action {
     :publish(_, _) | :remove(_) | :remove_package(_) => true
-    :withdraw(_) | :restore(_) => false
+    :withdraw(_) | :restore(_) | :nothing => false
   }
 }
 

@@ -8,6 +8,7 @@ pub type Action =
   | restore(FileId)
   | remove(FileId)
   | remove_package(Text)
+  | nothing  // No line spells this. It stands in for an event about a file that isn't carried.
 
 pub data Event { serial: Int, action: Action }
 
@@ -32,7 +33,7 @@ pub spec fn entry_at(events: [Event], position: Int, id: FileId) -> Entry? {
 pub fn Action.names(self, id: FileId) -> Bool {
   match self {
     :publish(file, _) | :withdraw(file) | :restore(file) | :remove(file) => file == id
-    :remove_package(_) => false
+    :remove_package(_) | :nothing => false
   }
 }
 
@@ -76,6 +77,7 @@ pub Event is Shown {
       :restore(id) => "{@serial} restore {id}"
       :remove(id) => "{@serial} remove {id}"
       :remove_package(package) => "{@serial} remove-package {package}"
+      :nothing => "{@serial} nothing"
     }
   }
 }
@@ -122,6 +124,7 @@ spec fn spells(parts: [List<u8>], action: Action) -> Bool {
     :remove(id) => parts.size == 3 and begins_with(parts, "remove", id)
     :remove_package(package) =>
       parts.size == 2 and parts[0] == "remove-package".bytes and parts[1] == package.bytes
+    :nothing => false
   }
 }
 

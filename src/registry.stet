@@ -95,6 +95,7 @@ pub fn replay(take events: List<Event>) -> Registry {
         names = published.swap_remove(package) else []
         record_removals(edit timelines, package, names, position)
       }
+      :nothing => {}
     }
   }
 
@@ -152,6 +153,12 @@ pub fn Registry.current_entry(self, id: FileId) -> Entry? {
   claim result == entry_at(@events, @events.size, id)
 
   latest(@timelines, id)
+}
+
+pub fn Registry.past_entry(self, position: Size, id: FileId) -> Entry? {
+  require position <= @head()
+
+  (try @timelines.get(id)).past_entry(position)
 }
 
 // The spans have each position at which the registry listed `entry` for the file, and no others.

@@ -53,6 +53,11 @@ pub fn Timeline.latest(self) -> Entry? {
   (try @changes.last()).entry
 }
 
+pub fn Timeline.past_entry(self, position: Int) -> Entry? {
+  done = @changes.partition_point(change => change.position <= position)
+  (try @changes[..done].last()).entry
+}
+
 // The positions up to `head` at which the file's entry was `wanted`, in order. There can be several
 // spans, as when a file is withdrawn and then restored.
 pub fn Timeline.spans_of(self, wanted: Entry?, head: Size) -> List<Span> {
