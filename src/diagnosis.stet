@@ -1,4 +1,5 @@
 // Separates what delay explains from what it can't.
+import ./carried { Part }
 import ./fit { Fit, agrees, explained_at, is_copy_at }
 import ./journal { Event, entry_at, has_checksum }
 import ./listing { Entry, FileId, Listing }
@@ -9,6 +10,7 @@ pub type Verdict = current | behind | broken
 
 pub type Cause =
   | foreign  // The registry never listed this.
+  | outside  // The registry listed it, but the mirror's rules leave it out.
   | stale    // It was correct before the mirror's position, so an event was skipped.
   | ahead    // It's only correct after the mirror's position.
 
@@ -24,6 +26,7 @@ spec fn ever_agrees(events: [Event], mirror: Listing, until: Int, id: FileId) ->
 
 spec fn is_justified(events: [Event], mirror: Listing, position: Int, fault: Fault) -> Bool {
   not agrees(events, mirror, position, fault.id)
+    and fault.cause is not :outside
     and (fault.cause is :foreign) == not ever_agrees(events, mirror, events.size, fault.id)
     and (fault.cause is :stale) == ever_agrees(events, mirror, position, fault.id)
 }
@@ -136,4 +139,17 @@ pub fn diagnose(registry: Registry, mirror: Listing) -> Diagnosis {
   }
 
   Diagnosis { verdict, fit: best, faults }
+}
+
+// Judges the mirror against the part that it carries. Only the whole registry can say what's
+// foreign.
+pub fn diagnose_part(whole: Registry, part: Part, mirror: Listing) -> Diagnosis {
+  var found = diagnose(part.registry, mirror)
+  for edit fault in found.faults {
+    if fault.cause is :foreign and not whole.spans_of(fault.id, fault.held).is_empty() {
+      fault.cause = :outside
+    }
+  }
+
+  found
 }

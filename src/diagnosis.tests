@@ -1,5 +1,5 @@
 import ./registry
-import ./samples { events_of, listing_of }
+import ./samples { events_of, listing_of, rules_of }
 
 const history = """
   1 publish p 1 a
@@ -41,4 +41,23 @@ test "an entry that the registry never listed is foreign" {
 
 test "an entry from after the mirror's position is ahead" {
   expect causes(history, "p 4 d\np 2 b\np 1 a") == ["p 4 ahead"]
+}
+
+fn diagnosis_under(rules: Str, mirror: Str) -> Diagnosis {
+  whole = registry.replay(events_of(history))
+  diagnose_part(whole, Part(whole, rules_of(rules)), listing_of(mirror))
+}
+
+test "a copy of the carried part of a state is behind or current" {
+  rules = "exclude p 3\ndrop-withdrawn"
+  expect diagnosis_under(rules, each("", "p 1 a", "p 1 a\np 2 b", "p 2 b")).verdict == :behind
+  expect diagnosis_under(rules, "p 4 d").verdict == :current
+}
+
+test "an entry that isn't carried is outside the rules, unless it's foreign" {
+  found = diagnosis_under(
+    "exclude p 3\nexclude p 4\ndrop-withdrawn",
+    "p 1 a withdrawn\np 2 b withdrawn\np 3 c\np 4 f",
+  )
+  expect found.faults.map(fault => fault.cause) == [:outside, :foreign, :outside, :foreign]
 }
