@@ -1,12 +1,14 @@
-// The command: reads the two inputs, prints what was found and chooses the exit code.
+// The command: reads the inputs, prints what was found and chooses the exit code.
 import cli
 import io
 import system
+import ./carried { Part }
 import ./diagnosis { Verdict }
 import ./journal { Event }
 import ./listing { Listing }
 import ./registry { Registry }
 import ./report
+import ./rules { Rules }
 import ./words
 
 // Compares a mirror's listing with the registry's journal.
@@ -14,17 +16,20 @@ data Options {
   journal: cli.File,            // the registry's journal
   listing: cli.FileOrDash,      // the mirror's listing, or - for standard input
   show: report.View = :report,  // the report, just the repair list, or when each entry was correct
+  carries: cli.File?,           // the rules of a mirror that carries only part of the registry
 }
 
-Options is cli.Cli { journal as "JOURNAL", listing as "LISTING", show as "--show" }
+Options is cli.Cli {
+  journal as "JOURNAL", listing as "LISTING", show as "--show", carries as "--carries RULES"
+}
 
 type Failure = bad_input(Text) | write_failed(Text)
 
 // Nothing is said about a mirror unless there's a journal to compare it with.
-claim before report.render(_, history, _, _) { history.events.size > 0 }
+claim before report.render(_, history, _, _, _) { history.events.size > 0 }
 
-// Nor if either input stops in the middle of a line. There's no other way to read one.
-claim before report.render(_, _, _, _) {
+// Nor if any input stops in the middle of a line. There's no other way to read one.
+claim before report.render(_, _, _, _, _) {
   every io.Reader.read_all(_, _) returned contents {
     contents.is_empty() or contents.last() == '\n'
   }
@@ -35,10 +40,10 @@ claim never uses Stdin except [io.reader_or_stdin, io.Reader.read_all]
 
 const byte_order_mark = "\u{feff}"
 
-// Passes each line to `add_line`, and says where it was if that refuses one.
+// Passes each line and its number to `add_line`, and says where it was if that refuses one.
 fn read_lines(
   path: Path?,
-  add_line: fn([u8]) fails words.Problem | journal.Problem | listing.Problem,
+  add_line: fn(Int, [u8]) fails words.Problem | journal.Problem | listing.Problem | rules.Problem,
 ) {
   reader = io.reader_or_stdin(path) catch e { fail Failure.bad_input(e.unquoted()) }
   name = copy reader.name
@@ -53,11 +58,12 @@ fn read_lines(
   }
 
   for index, line in (contents.strip_prefix(byte_order_mark) else contents).lines() {
-    add_line(line) catch e {
+    add_line(index + 1, line) catch e {
       message = match e {
         words.Problem(problem) => problem.message
         journal.Problem(problem) => problem.message
         listing.Problem(problem) => problem.message
+        rules.Problem(problem) => problem.message
       }
 
       fail Failure.bad_input("{name}:{index + 1}: {message}")
@@ -69,7 +75,7 @@ fn read_journal(file: cli.File) -> Registry {
   claim every registry.replay(_) returned replayed { succeeds == (replayed.events.size > 0) }
 
   var events = List<Event>()
-  read_lines(file.path(), line => journal.add_line(edit events, line))
+  read_lines(file.path(), (_, line) => journal.add_line(edit events, line))
   history = registry.replay(events) catch e {
     fail Failure.bad_input("{file}: `{e.event}` names a file that was removed or never published")
   }
@@ -84,8 +90,15 @@ fn read_journal(file: cli.File) -> Registry {
 
 fn read_listing(path: Path?) -> Listing {
   var mirror: Listing = Map()
-  read_lines(path, line => listing.add_line(edit mirror, line))
+  read_lines(path, (_, line) => listing.add_line(edit mirror, line))
   mirror
+}
+
+fn read_rules(file: cli.File) -> Rules {
+  var parsed = Rules()
+  read_lines(file.path(), (line_number, line) => parsed.add_line(line_number, line))
+  if parsed.is_empty() { fail Failure.bad_input("{file}: the file has no rules") }
+  parsed
 }
 
 // Every mirror lags a little, so that isn't an error.
@@ -97,8 +110,13 @@ table exit_code(verdict: Verdict) -> u8 {
 fn run(options: Options) -> u8 {
   history = read_journal(options.journal)
   mirror = read_listing(options.listing.path())
-  found = diagnosis.diagnose(history, mirror)
-  output = report.render(options.show, history, mirror, found)
+  part = options.carries.map(file => Part(history, read_rules(file)))
+  found = match part {
+    some(carried_part) => diagnosis.diagnose_part(history, carried_part, mirror)
+    none => diagnosis.diagnose(history, mirror)
+  }
+
+  output = report.render(options.show, history, mirror, found, part)
   io.write_stdout(output) catch e { fail Failure.write_failed("the output is incomplete: {e}") }
   exit_code(found.verdict)
 }

@@ -485,3 +485,164 @@ test "a damaged input gets a report or a refusal" (is_journal: Bool, position: u
     expect outcome.stderr.is_empty() == (outcome.exit_code != 2)
   })
 }
+
+fn with_rules(journal: Str, mirror: Str, rules: [u8], scene: fn()) {
+  with_files(journal, mirror, () => {
+    scenarios.write_file("rules", rules)
+    scene()
+  })
+}
+
+test "a mirror that has all that it carries is current" with scenarios {
+  journal = """
+    1 publish left 1.0 aa11
+    2 publish zip 1.0 cc33
+    3 publish left-pad 1.0 bb22
+    4 publish cleft 1.0 dd44
+    5 publish Left 1.0 ee55
+    """
+  mirror = "left 1.0 aa11\nleft-pad 1.0 bb22\n"
+  with_rules("{journal}\n", mirror, "include left*\n", () => {
+    expect run_command("journal mirror --carries rules") == printed(0, """
+      CURRENT: the mirror matches the registry.
+      Position: 5, which explains 2 of 2 entries. The earliest that fits as well is 3.
+      Lag: none.
+      Carries: 2 of the registry's 5 files.
+      """)
+  })
+}
+
+test "a run carries on across events that concern no carried file" with scenarios {
+  journal = """
+    1 publish left 1.0 aa10
+    2 publish big 1.0 bb10
+    3 publish left 1.1 aa11
+    4 publish big 1.1 bb11
+    5 remove-package big
+    6 publish left 1.2 aa12
+    7 publish big 2.0 bb20
+    8 publish left 1.3 aa13
+    """
+  mirror = "left 1.0 aa10\nleft 1.3 aa13\n"
+  with_rules("{journal}\n", mirror, "exclude big\n", () => {
+    expect run_command("journal mirror --carries rules") == printed(1, """
+      BROKEN: delay can't explain 2 files.
+      Position: 8, which explains 2 of 2 entries.
+      Lag: none.
+      Carries: 4 of the registry's 5 files.
+
+      Skipped runs of events:
+        3-6 (4 events, 2 plainly missed)
+          3 publish left 1.1 aa11
+          6 publish left 1.2 aa12
+
+      Files that those left wrong:
+        left 1.1 is missing: correct at 0-2
+        left 1.2 is missing: correct at 0-5
+
+      Repairs:
+        fetch left 1.1 aa11
+        fetch left 1.2 aa12
+      """)
+  })
+}
+
+test "the repairs drop a withdrawn file, and fetch a restored one" with scenarios {
+  journal = """
+    1 publish left 1.0 aa10
+    2 withdraw left 1.0
+    3 publish left 1.1 aa11
+    4 restore left 1.0
+    5 withdraw left 1.1
+    6 publish left 1.2 aa12
+    7 withdraw left 1.2
+    8 publish zip 1.0 cc10
+    """
+  mirror = "left 1.1 aa11\n"
+  with_rules("{journal}\n", mirror, "drop-withdrawn\ninclude left\n", () => {
+    expect run_command("journal mirror --carries rules --show repairs") == printed(0, """
+      delete left 1.1
+      fetch left 1.0 aa10
+      """)
+  })
+}
+
+test "a missed withdrawal or restoration is printed as the journal has it" with scenarios {
+  journal = """
+    1 publish left 1.0 aa10
+    2 publish left 1.1 aa11
+    3 withdraw left 1.1
+    4 publish zip 1.0 cc10
+    5 withdraw zip 1.0
+    6 withdraw left 1.0
+    7 restore left 1.1
+    8 publish left 1.2 aa12
+    9 publish left 1.3 aa13
+    """
+  mirror = "left 1.0 aa10\nleft 1.2 aa12\nleft 1.3 aa13\nzip 1.0 cc10 withdrawn\n"
+  with_rules("{journal}\n", mirror, "drop-withdrawn\n", () => {
+    expect run_command("journal mirror --carries rules") == printed(1, """
+      BROKEN: delay can't explain 3 files.
+      Position: 9, which explains 2 of 4 entries.
+      Lag: none.
+      Carries: 3 of the registry's 5 files.
+
+      Skipped runs of events:
+        6-7 (2 events, 2 plainly missed)
+          6 withdraw left 1.0
+          7 restore left 1.1
+
+      Files that those left wrong:
+        left 1.0 aa10: correct at 1-5
+        left 1.1 is missing: correct at 0-1, 3-6
+
+      Entries outside the rules:
+        zip 1.0 cc10 withdrawn: withdrawn files are dropped
+
+      Repairs:
+        delete left 1.0
+        delete zip 1.0
+        fetch left 1.1 aa11
+      """)
+  })
+}
+
+test "rules that are cut off, empty, bad or missing are refused" with scenarios {
+  (text, expected) = each(
+    ("include left", cut_off("rules", 1)),
+    ("", refused("rules: the file has no rules")),
+    ("\n \n", refused("rules: the file has no rules")),
+    ("include left\n\nleft\n", refused("rules:3: expected include, exclude or drop-withdrawn")),
+    ("include \u{1b}c\n", refused("rules:1: the line has a control character")),
+  )
+  with_rules(two_files, "left-pad 1.0 bb22\n", text, () => {
+    command = "journal mirror --show {each(report.View.all).name} --carries"
+    expect run_command("{command} rules") == expected
+    expect run_command("{command} x") == refused("x: no such file or folder")
+  })
+}
+
+test "bad input is refused, even if it's about a file that isn't carried" with scenarios {
+  (journal, mirror, message) = each(
+    (
+      "1 restore zip 1\n",
+      "",
+      "journal: `1 restore zip 1` names a file that was removed or never published",
+    ),
+    (
+      two_files,
+      "zip 1 aa\nzip 1 bb\n",
+      "mirror:2: an earlier line says something else about this file",
+    ),
+  )
+  with_rules(journal, mirror, "exclude zip\ndrop-withdrawn\n", () => {
+    expect run_command("journal mirror --carries rules") == refused(message)
+  })
+}
+
+test "the spans are the whole registry's, and the exit code follows the rules" with scenarios {
+  with_rules(two_files, "left 1.0 aa11\n", "\u{feff}exclude left\n", () => {
+    expect run_command("journal mirror --carries rules --show spans")
+      == printed(1, "left 1.0 aa11: correct at 1-2")
+  })
+}

@@ -155,6 +155,11 @@ pub fn Registry.current_entry(self, id: FileId) -> Entry? {
   latest(@timelines, id)
 }
 
+// The size of the current listing.
+pub fn Registry.file_count(self) -> Int {
+  @timelines.count((_, timeline) => timeline.latest() is not none)
+}
+
 pub fn Registry.past_entry(self, position: Size, id: FileId) -> Entry? {
   require position <= @head()
 

@@ -1,17 +1,26 @@
 // Puts the findings into words. Positions are shown as the serials that the operator knows.
+import ./carried { Part }
 import ./diagnosis { Cause, Diagnosis, Fault }
 import ./listing { Entry, FileId, Listing }
 import ./registry { Registry }
 import ./repairs { Repair }
+import ./rules { Rules }
 import ./skips { Run }
 import ./spans { Span }
 
 pub type View = report | repairs | spans
 
-pub fn render(view: View, registry: Registry, mirror: Listing, found: Diagnosis) -> Text {
+// `registry` is always the whole one, and `part` is none for a mirror that has no rules.
+pub fn render(
+  view: View,
+  registry: Registry,
+  mirror: Listing,
+  found: Diagnosis,
+  part: Part? = none,
+) -> Text {
   match view {
-    :report => full(registry, mirror, found)
-    :repairs => as_lines(repairs.plan(registry, mirror).map(repair => "{repair}"))
+    :report => full(registry, mirror, found, part)
+    :repairs => as_lines(repairs.plan(followed(registry, part), mirror).map(repair => "{repair}"))
     :spans => as_lines(
       mirror.keys()
         .sorted()
@@ -20,14 +29,23 @@ pub fn render(view: View, registry: Registry, mirror: Listing, found: Diagnosis)
   }
 }
 
-fn full(registry: Registry, mirror: Listing, found: Diagnosis) -> Text {
-  plan = repairs.plan(registry, mirror)
-  skipped = skips.find(registry, mirror, found.fit.position)
-  summary = [
+// What the mirror is meant to copy.
+fn followed(registry: Registry, part: Part?) -> read Registry { part?.registry else registry }
+
+fn full(registry: Registry, mirror: Listing, found: Diagnosis, part: Part?) -> Text {
+  plan = repairs.plan(followed(registry, part), mirror)
+  skipped = skips.find(followed(registry, part), mirror, found.fit.position)
+  var summary: List<Text> = [
     verdict_line(found),
     position_line(registry, mirror, found),
     lag_line(registry, found, plan),
   ]
+
+  var outside = List<Text>()
+  if part is some(carried_part) {
+    summary.push(carries_line(registry, carried_part))
+    outside = outside_lines(carried_part.rules, found.faults)
+  }
 
   repair_lines = plan.map(repair => "{repair}")
   as_lines(summary)
@@ -37,6 +55,7 @@ fn full(registry: Registry, mirror: Listing, found: Diagnosis) -> Text {
     + section("Events in the lag that were plainly missed", event_lines(registry, skipped.in_lag))
     + section("Entries ahead of the position", fault_lines(registry, found.faults, :ahead))
     + section("Foreign entries", foreign_lines(registry, found.faults))
+    + section("Entries outside the rules", outside)
     + section("Repairs with characters outside ASCII", outside_ascii(repair_lines))
     + section("Repairs", repair_lines)
 }
@@ -107,6 +126,11 @@ fn lag_line(registry: Registry, found: Diagnosis, plan: [Repair]) -> Text {
   "Lag: {events} ({pending}), which alone leaves {files} out of date."
 }
 
+fn carries_line(registry: Registry, part: Part) -> Text {
+  all = registry.file_count().with_noun("file", "files")
+  "Carries: {part.registry.file_count().with_commas()} of the registry's {all}."
+}
+
 fn event_lines(registry: Registry, positions: [Size]) -> List<Text> {
   positions.map(position => "{registry.events[position - 1]}")
 }
@@ -146,15 +170,15 @@ fn owners_of(registry: Registry, checksums: [Text]) -> Map<Text, Set<FileId>> {
   owners
 }
 
+// The mirror's entries that are foreign, or else those that are outside the rules.
+fn entries_with(faults: [Fault], cause: Cause) -> List<(FileId, Entry)> {
+  faults
+    .filter(fault => fault.cause == cause)
+    .map(fault => (fault.id, fault.held else panic("lacking a file is correct at position 0")))
+}
+
 fn foreign_lines(registry: Registry, faults: [Fault]) -> List<Text> {
-  foreign = faults
-    .filter(fault => fault.cause is :foreign)
-    .map(
-      fault => (
-        fault.id,
-        fault.held else panic("lacking a file is correct at position 0, so never foreign"),
-      )
-    )
+  foreign = entries_with(faults, :foreign)
   owners = owners_of(registry, foreign.map(((_, entry)) => entry.checksum))
   foreign.map(((id, entry)) => "{id} {entry}: {why_foreign(id, owners[entry.checksum])}")
 }
@@ -163,4 +187,17 @@ fn why_foreign(id: FileId, owners: Set<FileId>) -> Text {
   if owners.is_empty() { return "the journal never had this checksum" }
   if owners.has(id) { return "the file was never withdrawn with this checksum" }
   "this checksum belongs to {owners.key_at(0)}"
+}
+
+fn outside_lines(rules: Rules, faults: [Fault]) -> List<Text> {
+  entries_with(faults, :outside)
+    .map(((id, entry)) => "{id} {entry}: {why_outside(rules, id, entry)}")
+}
+
+fn why_outside(rules: Rules, id: FileId, entry: Entry) -> Text {
+  match rules.entry_exclusion(id, entry) else panic("an entry outside the rules has a reason") {
+    :excluded(line_number) => "excluded by line {line_number}"
+    :not_included => "no line includes it"
+    :dropped => "withdrawn files are dropped"
+  }
 }
