@@ -646,3 +646,69 @@ test "the spans are the whole registry's, and the exit code follows the rules" w
       == printed(1, "left 1.0 aa11: correct at 1-2")
   })
 }
+
+test "a rule that matches nothing is listed, and doesn't change the verdict" with scenarios {
+  journal = """
+    10 publish left 1.0 aa11
+    20 publish left 1.0-win.zip aa12
+    30 publish zip 1.0-win.zip cc33
+    40 publish left 2.0-win.zip aa22
+    50 publish left 2.0 aa21
+    """
+  mirror = "left 1.0 aa11\n"
+  with_rules(
+    "{journal}\n",
+    mirror,
+    "exclude * *-win*\r\n\r\ninclude zip\r\nexclude  torch\t*\r\n",
+    () => {
+      expect run_command("journal mirror --carries rules") == printed(0, """
+        BEHIND: the mirror is a faithful copy of a past state.
+        Position: 20, which explains 1 of 1 entry. The earliest that fits as well is 10.
+        Lag: 3 events (30-50), which alone leaves 2 files out of date.
+        Carries: 3 of the registry's 5 files.
+
+        Rules that match nothing:
+          line 4: exclude torch *
+
+        Repairs:
+          fetch left 2.0 aa21
+          fetch zip 1.0-win.zip cc33
+        """)
+    },
+  )
+}
+
+test "a misspelled rule is listed before the entries that it leaves out" with scenarios {
+  journal = """
+    1 publish left 1.0 aa10
+    2 publish left 2.0-rc1 aa20
+    3 publish requests 1.0 bb10
+    4 publish zip 1.0 cc10
+    """
+  mirror = "zip 1.0 ffff\nrequests 1.0 bb10\nleft 2.0-rc1 aa20\nleft 1.0 aa10\nleft 9.0 cc10\n"
+  with_rules("{journal}\n", mirror, "include left\nexclude * *-rc*\ninclude reqests\n", () => {
+    expect run_command("journal mirror --carries rules") == printed(1, """
+      BROKEN: delay can't explain 4 files.
+      Position: 4, which explains 1 of 5 entries. The earliest that fits as well is 1.
+      Lag: none.
+      Carries: 1 of the registry's 4 files.
+
+      Rules that match nothing:
+        line 3: include reqests
+
+      Foreign entries:
+        left 9.0 cc10: this checksum belongs to zip 1.0
+        zip 1.0 ffff: the journal never had this checksum
+
+      Entries outside the rules:
+        left 2.0-rc1 aa20: excluded by line 2
+        requests 1.0 bb10: no line includes it
+
+      Repairs:
+        delete left 2.0-rc1
+        delete left 9.0
+        delete requests 1.0
+        delete zip 1.0
+      """)
+  })
+}

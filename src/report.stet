@@ -41,14 +41,16 @@ fn full(registry: Registry, mirror: Listing, found: Diagnosis, part: Part?) -> T
     lag_line(registry, found, plan),
   ]
 
-  var outside = List<Text>()
+  var unmatched = List<Text>(), outside = List<Text>()
   if part is some(carried_part) {
     summary.push(carries_line(registry, carried_part))
+    unmatched = carried_part.rules.unmatched(registry.events).map(filter => "{filter}")
     outside = outside_lines(carried_part.rules, found.faults)
   }
 
   repair_lines = plan.map(repair => "{repair}")
   as_lines(summary)
+    + section("Rules that match nothing", unmatched)
     + section("Skipped runs of events", run_lines(registry, skipped.runs))
     + section("Events that may have been skipped", event_lines(registry, skipped.doubtful))
     + section("Files that those left wrong", fault_lines(registry, found.faults, :stale))

@@ -1,11 +1,19 @@
 // The rules that say which files a mirror carries. Each line is `include PACKAGE [FILE]`,
 // `exclude PACKAGE [FILE]` or `drop-withdrawn`.
+import ./journal { Event }
 import ./listing { Entry, FileId }
 import ./pattern { Pattern }
 import ./words
 
 pub type Verb = include | exclude
 pub data Filter { line_number: Int, verb: Verb, package: Pattern, file: Pattern? }
+
+pub Filter is Shown {
+  fn text(self) -> Text {
+    start = "line {@line_number}: {@verb.name} {@package}"
+    if @file is some(file) { "{start} {file}" } else { start }
+  }
+}
 
 fn Filter.matches(self, id: FileId) -> Bool {
   @package.matches(id.package) and (@file?.matches(id.name) else true)
@@ -42,22 +50,48 @@ pub fn Rules.add_line(edit self, line_number: Int, line: [u8]) {
   @filters.push(Filter { line_number, verb, package: Pattern(parts[1]), file })
 }
 
+// The indexes of the filters that match the file, in any order.
+fn Rules.matching(self, id: FileId) -> List<Size> {
+  var found = List<Size>()
+  for index, filter in @filters {
+    if filter.matches(id) { found.push(index) }
+  }
+
+  found
+}
+
 // Why a mirror with these rules shouldn't have an entry.
 pub type Exclusion = excluded(line_number: Int) | not_included | dropped
 
 // This is none if the file is carried.
 pub fn Rules.file_exclusion(self, id: FileId) -> Exclusion? {
-  deciding = @filters.last_where(filter => filter.matches(id)) else {
+  last = @matching(id).max() else {
     return if @filters.first()?.verb == :include { :not_included } else { none }
   }
 
-  match deciding.verb {
+  match @filters[last].verb {
     :include => none
-    :exclude => :excluded(deciding.line_number)
+    :exclude => :excluded(@filters[last].line_number)
   }
 }
 
 pub fn Rules.entry_exclusion(self, id: FileId, entry: Entry) -> Exclusion? {
   if @file_exclusion(id) is some(exclusion) { return exclusion }
   if @drops_withdrawn and entry.is_withdrawn { :dropped } else { none }
+}
+
+// The filters that match no file that was ever published, in order.
+pub fn Rules.unmatched(self, events: [Event]) -> List<Filter> {
+  var is_matched = List.filled(@filters.size, false)
+  for event in events {
+    :publish(id, _) = event.action else continue
+    for index in @matching(id) { is_matched[index] = true }
+  }
+
+  var found = List<Filter>()
+  for index, filter in @filters {
+    if not is_matched[index] { found.push(filter) }
+  }
+
+  found
 }

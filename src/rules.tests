@@ -1,4 +1,4 @@
-import ./samples { file, rules_of }
+import ./samples { events_of, file, rules_of }
 
 // What the rules say of the file `pad 1.0`.
 fn exclusion_by(text: Str) -> Exclusion? { rules_of(text).file_exclusion(file("pad", "1.0")) }
@@ -29,4 +29,11 @@ test "a line with the wrong words is refused" {
   expect rules_of(each("pad", "Include pad", "# include pad")) fails Problem.unknown_rule
   expect rules_of(each("include", "exclude", "include pad 1.0 aa")) fails Problem.bad_filter
   expect rules_of("drop-withdrawn pad") fails Problem.bad_drop
+}
+
+test "a filter matches something just if it matches a publication, whichever line decides" {
+  events = events_of("1 publish pad 1 aa\n2 remove-package pad\n3 remove zip 1")
+  rules = rules_of("include zip\ninclude pad 1\ndrop-withdrawn\nexclude\tpad  **2\nexclude *")
+  expect rules.unmatched(events).map(filter => "{filter}")
+    == ["line 1: include zip", "line 4: exclude pad **2"]
 }
