@@ -1,9 +1,10 @@
 // Compares the program with a slow model that keeps a whole copy of the registry at each position.
 // The model works on the text that goes in and comes out, and shares no code with the program.
+import ./carried { Part }
 import ./diagnosis
 import ./registry
 import ./report
-import ./samples { events_of, listing_of }
+import ./samples { events_of, listing_of, rules_of }
 import ./skips
 
 // There are few of each, so that events often meet. The last of each isn't ASCII.
@@ -47,6 +48,7 @@ fn Step.line(self) -> Text {
 // Applies a journal's action or a repair. Returns false if it marks a file that isn't there.
 fn apply(edit state: State, line: Str) -> Bool {
   parts = line.words().list()
+  if parts.is_empty() { return true }
   if parts[0] == "remove-package" {
     state.retain((file, _) => not file.starts_with("{parts[1]} "))
     return true
@@ -69,9 +71,12 @@ pub type History = List<(Step, u8)>
 
 // There's a serial and a state for each position, so `actions[i]` has `serials[i + 1]`.
 type World {
-  actions: List<Text>,
+  steps: List<Step> = [],
+  actions: List<Text>,  // what each step asks of the mirror, which is "" if it asks nothing
   serials: List<Int>,
-  states: List<State>,
+  states: List<State>,  // just the part that the mirror carries
+  whole_states: List<State> = [Map()],
+  rules: List<Rule> = [],
   touching: Map<Text, List<Int>> = Map(),  // for each file, the positions of the events about it
 }
 
@@ -81,8 +86,10 @@ fn World.new(history: History) -> World {
   for (step, unused) in history {
     if not apply(edit state, step.line()) { continue }
     world.serials.push(world.serials[world.head()] + unused + 1)
+    world.steps.push(step)
     world.actions.push(step.line())
     world.states.push(state)
+    world.whole_states.push(state)
   }
 
   for file in all_files() {
@@ -93,23 +100,111 @@ fn World.new(history: History) -> World {
   world
 }
 
+// Each pattern comes with the names that it matches, so the model has no matching to get wrong.
+pub table PackagePattern | word: Str | matched: Str {
+  p                      | "p"       | "p"
+  q                      | "\u{440}" | "q"
+  around_p               | "*p*"     | "p"
+  star                   | "*"       | "p q"
+  misspelled             | "P"       | ""
+}
+
+pub table FilePattern | word: Str | matched: Str {
+  omitted             | ""        | "v1 v2 v3"
+  v1                  | "v1"      | "v1"
+  v2                  | "v2"      | "v2"
+  after_v2            | "v2*"     | "v2 v3"
+  before_2            | "*2"      | "v2"
+  star                | "*"       | "v1 v2 v3"
+  misspelled          | "v?"      | ""
+}
+
+pub type Rule = filter(is_include: Bool, PackagePattern, FilePattern) | drop_withdrawn | blank
+pub type RuleList = List<Rule> where it.any(rule => rule is not :blank)
+
+fn Rule.line(self) -> Text {
+  match self {
+    :filter(is_include, package, file) =>
+      "{if is_include { "include" } else { "exclude" }} {package.word} {file.word}".trim()
+    :drop_withdrawn => "drop-withdrawn"
+    :blank => ""
+  }
+}
+
+fn Rule.matches(self, file: Str) -> Bool {
+  :filter(_, packages, versions) = self else return false
+  Package.all.any(
+    package => packages.matched.contains(package.name) and file.starts_with("{package.word} ")
+  )
+    and Version.all.any(
+      version => versions.matched.contains(version.name) and file.ends_with(" {version.word}")
+    )
+}
+
+// Why the rules leave out this entry, or none if it's carried.
+fn why_outside(rules: [Rule], file: Str, entry: Str) -> Text? {
+  if rules.find_last_where(rule => rule.matches(file)) is some(index) {
+    if rules[index] is :filter(false, _, _) { return "excluded by line {index + 1}" }
+  } else if rules.first_where(rule => rule is :filter(_, _, _)) is some(:filter(true, _, _)) {
+    return "no line includes it"
+  }
+
+  if rules.has(:drop_withdrawn) and entry.ends_with(" withdrawn") {
+    return "withdrawn files are dropped"
+  }
+
+  none
+}
+
+// The states are cut down from the registry's, and don't come from applying the mirror's actions.
+fn World.carrying(history: History, rules: RuleList) -> World {
+  var world = World { ..World(history), rules }
+  for edit state in world.states {
+    state.retain((file, entry) => why_outside(rules, file, entry) is none)
+  }
+
+  for index, step in world.steps {
+    line = step.line()
+    [verb, package, version, ..] = line.words().list() else continue
+    file = "{package} {version}"
+    if why_outside(rules, file, "") is not none {
+      world.actions[index] = ""
+    } else if rules.has(:drop_withdrawn) and verb == "withdraw" {
+      world.actions[index] = "remove {file}"
+    } else if rules.has(:drop_withdrawn) and verb == "restore" {
+      world.actions[index] = "publish {file} {world.whole_states[index + 1][file]}"
+    }
+  }
+
+  world
+}
+
+fn World.rules_text(self) -> Text { lines_of(@rules.map(rule => rule.line())) }
+
 fn World.head(self) -> Int { @actions.size }
 
 fn World.positions(self) -> List<Int> { List.filled_by(@states.size, at => at) }
 
 // The journal's line for the event that leads to a position.
-fn World.event(self, at: Int) -> Text { "{@serials[at]} {@actions[at - 1]}" }
+fn World.event(self, at: Int) -> Text { "{@serials[at]} {@steps[at - 1].line()}" }
 
 fn World.journal(self) -> Text { @positions()[1..].map(at => "{@event(at)}\n").join("") }
 
-fn World.registry(self) -> registry.Registry { registry.replay(events_of(@journal())) }
-
 fn as_listing(state: State) -> Text { state.map((file, entry) => "{file} {entry}\n").join("") }
 
-fn World.output(self, view: report.View, state: State) -> Text {
-  history = @registry()
+fn output_of(view: report.View, journal: Str, state: State, rules: Str) -> Text {
+  history = registry.replay(events_of(journal))
   mirror = listing_of(as_listing(state))
-  report.render(view, history, mirror, diagnosis.diagnose(history, mirror))
+  if rules.is_empty() {
+    return report.render(view, history, mirror, diagnosis.diagnose(history, mirror))
+  }
+
+  part = Part(history, rules_of(rules))
+  report.render(view, history, mirror, diagnosis.diagnose_part(history, part, mirror), part)
+}
+
+fn World.output(self, view: report.View, state: State) -> Text {
+  output_of(view, @journal(), state, @rules_text())
 }
 
 // A mirror that stopped somewhere, and was then changed in any way.
@@ -142,11 +237,17 @@ fn World.correct_at(self, mirror: State, file: Str) -> List<Int> {
   @positions().filter(at => @states[at].get(file) == mirror.get(file))
 }
 
-// "stale", "ahead" or "foreign", or none if the file is right at the position.
+// The positions at which the registry had what the mirror has, whether it's carried or not.
+fn World.listed_at(self, mirror: State, file: Str) -> List<Int> {
+  @positions().filter(at => @whole_states[at].get(file) == mirror.get(file))
+}
+
+// "stale", "ahead", "outside" or "foreign", or none if the file is right at the position.
 fn World.cause(self, mirror: State, position: Int, file: Str) -> Str? {
   correct = @correct_at(mirror, file)
   if correct.has(position) { return none }
-  first = correct.first() else return "foreign"
+  if @listed_at(mirror, file).is_empty() { return "foreign" }
+  first = correct.first() else return "outside"
   if first < position { "stale" } else { "ahead" }
 }
 
@@ -169,7 +270,7 @@ fn World.spans_line(self, mirror: State, file: Str) -> Text {
 }
 
 fn World.foreign_line(self, mirror: State, file: Str) -> Text {
-  owners = @states.flat_map(
+  owners = @whole_states.flat_map(
     state => all_files().filter(other => checksum_in(state, other) == checksum_in(mirror, file))
   )
   reason: Text = match owners.first() {
@@ -178,6 +279,11 @@ fn World.foreign_line(self, mirror: State, file: Str) -> Text {
     some(owner) => "this checksum belongs to {owner}"
   }
 
+  "{file} {mirror[file]}: {reason}"
+}
+
+fn World.outside_line(self, mirror: State, file: Str) -> Text {
+  reason = why_outside(@rules, file, mirror[file]) else panic("the entry is carried")
   "{file} {mirror[file]}: {reason}"
 }
 
@@ -234,6 +340,21 @@ fn World.lag_line(self, mirror: State, position: Int) -> Text {
     + "which alone leaves {outdated.with_noun("file", "files")} out of date."
 }
 
+fn World.carries_line(self) -> Text {
+  all = @whole_states[@head()].size.with_noun("file", "files")
+  "Carries: {@states[@head()].size} of the registry's {all}."
+}
+
+fn World.unmatched_lines(self) -> List<Text> {
+  var lines = List<Text>()
+  for index, rule in @rules {
+    is_matched = @whole_states.any(state => state.any((file, _) => rule.matches(file)))
+    if rule is :filter(_, _, _) and not is_matched { lines.push("line {index + 1}: {rule.line()}") }
+  }
+
+  lines
+}
+
 // What a listing can show of a file: its checksum or absence, and then its mark.
 type Aspect = contents | mark
 
@@ -246,6 +367,7 @@ fn Aspect.is_same(self, a: State, b: State, file: Str) -> Bool {
 
 fn Aspect.is_set_by(self, action: Str, file: Str) -> Bool {
   parts = action.words().list()
+  if parts.is_empty() { return false }
   if parts[0] == "remove-package" { return file.starts_with("{parts[1]} ") }
   file == "{parts[1]} {parts[2]}" and (self is :mark or not ["withdraw", "restore"].has(parts[0]))
 }
@@ -355,20 +477,25 @@ fn World.report(self, mirror: State) -> Text {
     @position_line(mirror, position),
     @lag_line(mirror, position),
   ])
+  if not @rules.is_empty() { text.add("{@carries_line()}\n") }
+
   missed = @plainly_missed(mirror)
   in_lag = missed.filter(at => at > position)
   (runs, doubtful) = @skips(mirror, position, missed)
   stale = @files_with(mirror, position, "stale")
   ahead = @files_with(mirror, position, "ahead")
   foreign = @files_with(mirror, position, "foreign")
+  outside = @files_with(mirror, position, "outside")
   outside_ascii = @repairs(mirror).filter(line => spelled_out(line) != line)
   for (title, lines) in [
+    ("Rules that match nothing", @unmatched_lines()),
     ("Skipped runs of events", runs.flat_map(run => @run_lines(run))),
     ("Events that may have been skipped", doubtful.map(at => @event(at))),
     ("Files that those left wrong", stale.map(file => @spans_line(mirror, file))),
     ("Events in the lag that were plainly missed", in_lag.map(at => @event(at))),
     ("Entries ahead of the position", ahead.map(file => @spans_line(mirror, file))),
     ("Foreign entries", foreign.map(file => @foreign_line(mirror, file))),
+    ("Entries outside the rules", outside.map(file => @outside_line(mirror, file))),
     ("Repairs with characters outside ASCII", outside_ascii.map(line => spelled_out(line))),
     ("Repairs", @repairs(mirror)),
   ] {
@@ -525,4 +652,58 @@ test "the report is right for every choice of events from a short journal" (hist
   for choice in 0..1 << world.head() {
     world.check_follower(world.positions()[1..].filter(at => ((choice >> (at - 1)) & 1) == 1))
   }
+}
+
+test "with rules, each view is the model's" (
+  history: History,
+  rules: RuleList,
+  stop: u8,
+  damage: List<Step>,
+) {
+  world = World.carrying(history, rules)
+
+  // The second mirror pays no heed to its rules.
+  for mirror in [world.damaged(stop, damage), World(history).damaged(stop, damage)] {
+    expect world.output(:report, mirror) == world.report(mirror)
+    expect world.output(:repairs, mirror) == lines_of(world.repairs(mirror))
+    expect world.output(:spans, mirror) == World(history).output(:spans, mirror)
+  }
+}
+
+test "with rules, the report is right for every choice of events" (
+  history: ShortHistory,
+  rules: RuleList,
+) {
+  set_time_limit(120s)
+  world = World.carrying(history, rules)
+  for choice in 0..1 << world.head() {
+    applied = world.positions()[1..].filter(at => ((choice >> (at - 1)) & 1) == 1)
+    if applied.all(at => world.actions[at - 1] != "") { world.check_follower(applied) }
+  }
+}
+
+// The lines of a report that name an event or a skipped run, without a run's counts.
+fn skip_lines(text: Str) -> List<Text> {
+  text.lines()
+    .filter(line => line.trim().get(0)?.is_digit() == true)
+    .map(line => copy line.cut('(').0)
+}
+
+test "the skips are the same as if the events that concern no carried file weren't there" (
+  history: History,
+  rules: RuleList,
+  stop: u8,
+  damage: List<Step>,
+) {
+  world = World.carrying(history, rules)
+  mirror = world.damaged(stop, damage)
+  var journal = ""
+  for index, action in world.actions {
+    is_about_carried_file = all_files()
+      .any(file => why_outside(rules, file, "") is none and Aspect.mark.is_set_by(action, file))
+    if is_about_carried_file { journal.add("{world.event(index + 1)}\n") }
+  }
+
+  expect skip_lines(world.output(:report, mirror))
+    == skip_lines(output_of(:report, journal, mirror, world.rules_text()))
 }
