@@ -13,6 +13,8 @@ pub Pattern is Shown {
   fn text(self) -> Text { @pieces.join("*") }
 }
 
+pub fn Pattern.has_star(self) -> Bool { @pieces.size > 1 }
+
 // Each name that matches starts with this.
 pub fn Pattern.prefix(self) -> Str { @pieces[0] }
 
@@ -20,7 +22,7 @@ pub fn Pattern.prefix(self) -> Str { @pieces[0] }
 pub fn Pattern.suffix(self) -> Str { @pieces[@pieces.size - 1] }
 
 pub fn Pattern.matches(self, name: [u8]) -> Bool {
-  if @pieces.size == 1 { return name == @prefix().bytes }
+  if not @has_star() { return name == @prefix().bytes }
   if not name.starts_with(@prefix()) or not name.ends_with(@suffix()) { return false }
 
   // Taking each piece as early as possible leaves the most room for the rest.

@@ -3,6 +3,7 @@
 import ./journal { Event }
 import ./listing { Entry, FileId }
 import ./pattern { Pattern }
+import ./pattern_index { PatternIndex }
 import ./words
 
 pub type Verb = include | exclude
@@ -22,6 +23,10 @@ fn Filter.matches(self, id: FileId) -> Bool {
 pub type Rules {
   pub readonly filters: List<Filter> = [],
   pub readonly drops_withdrawn: Bool = false,
+
+  // These hold indexes into `filters`, so that a file needn't be tried against each one.
+  by_package: Map<Text, PatternIndex> = Map(),
+  with_starred_package: List<Size> = [],
 }
 
 pub fn Rules.new() -> Rules { Rules {} }
@@ -47,16 +52,26 @@ pub fn Rules.add_line(edit self, line_number: Int, line: [u8]) {
   if parts.size is not 2 | 3 { fail Problem.bad_filter }
 
   file = parts.get(2).map(word => Pattern(word))
-  @filters.push(Filter { line_number, verb, package: Pattern(parts[1]), file })
+  @add_filter(Filter { line_number, verb, package: Pattern(parts[1]), file })
 }
 
-// The indexes of the filters that match the file, in any order.
-fn Rules.matching(self, id: FileId) -> List<Size> {
-  var found = List<Size>()
-  for index, filter in @filters {
-    if filter.matches(id) { found.push(index) }
+fn Rules.add_filter(edit self, take filter: Filter) {
+  index = @filters.size
+  if filter.package.has_star() {
+    @with_starred_package.push(index)
+  } else {
+    edit files = @by_package.get_or_insert(filter.package.prefix(), PatternIndex())
+    files.add(filter.file else Pattern("*"), index)
   }
 
+  @filters.push(filter)
+}
+
+// The indexes of the filters that match the file, in any order. They may repeat.
+fn Rules.matching(self, id: FileId) -> List<Size> {
+  var found = @by_package.get(id.package)?.candidates(id.name) else []
+  found.extend(@with_starred_package)
+  found.retain(index => @filters[index].matches(id))
   found
 }
 

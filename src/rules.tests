@@ -37,3 +37,34 @@ test "a filter matches something just if it matches a publication, whichever lin
   expect rules.unmatched(events).map(filter => "{filter}")
     == ["line 1: include zip", "line 4: exclude pad **2"]
 }
+
+table Symbol | text: Str {
+  a          | "a"
+  b          | "b"
+  star       | "*"
+}
+
+type Word = List<Symbol> where 1 <= it.size <= 4
+
+fn spelled(word: Word) -> Text { word.map(symbol => symbol.text).join("") }
+
+test "the index finds the same filters as trying each one" (
+  lines: List<(Word, Word?)>,
+  name: Word,
+) {
+  rules = rules_of(
+    lines
+      .map(
+        ((
+          package,
+          files,
+        )) => "include {spelled(package)} {files.map(word => spelled(word)) else ""}"
+      )
+      .join("\n")
+  )
+  for (package, _) in lines {
+    id = file(spelled(package), spelled(name))
+    found = rules.matching(id)
+    for index, filter in rules.filters { expect found.has(index) == filter.matches(id) }
+  }
+}

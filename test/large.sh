@@ -2,11 +2,13 @@
 # Runs the built program, $PROGRAM, on large inputs, in shapes that would make a quadratic step show.
 set -eu
 
-# Prints the report on the files journal and mirror, and checks its exit code.
+# Prints the report on the files journal and mirror, and checks its exit code. Options may follow.
 check() {
+  expected=$1
+  shift
   code=0
-  timeout 120 "$PROGRAM" journal mirror > out || code=$?
-  [ "$code" = "$1" ] || { echo "expected exit code $1, but got $code"; exit 1; }
+  timeout 120 "$PROGRAM" journal mirror "$@" > out || code=$?
+  [ "$code" = "$expected" ] || { echo "expected exit code $expected, but got $code"; exit 1; }
 }
 
 expect_line() {
@@ -35,6 +37,29 @@ mv repaired mirror
 check 0
 expect_line 'CURRENT: the mirror matches the registry.'
 
+# A mirror with one package in five, by ten thousand exact rules and twenty with stars.
+awk 'BEGIN {
+  for (i = 0; i < 50000; i += 5) print "include p" i
+  for (i = 1; i <= 20; i++) print "exclude *-x" i "*"
+}' > rules
+awk '$1 % 5 == 0 { print $3, $4, $5 }' journal > mirror
+check 0 --carries rules
+expect_line 'CURRENT: the mirror matches the registry.'
+expect_line "Carries: 100,000 of the registry's 500,000 files."
+expect_line '  line 10020: exclude *-x20*'
+
+# All the rules name one large package, and its files by their whole names, starts or ends.
+awk 'BEGIN {
+  for (i = 1; i <= 500000; i++) {
+    print i, "publish big", "v" i ".zip", "aa" > "journal"
+    print "big", "v" i ".zip", "aa" > "mirror"
+    if (i % 10 == 0) print "exclude big", (i % 3 == 1 ? "*v" : "v") i (i % 3 == 2 ? ".*" : ".zip") > "rules"
+  }
+}'
+check 1 --carries rules
+expect_line "BROKEN: delay can't explain 50,000 files."
+expect_line '  big v500000.zip aa: excluded by line 50000'
+
 # One file that's withdrawn and restored again and again, and one package that keeps being removed.
 awk 'BEGIN {
   print ++n, "publish flap 1 aa"
@@ -48,6 +73,11 @@ awk 'BEGIN {
 echo 'flap 1 aa' > mirror
 check 0
 expect_line 'CURRENT: the mirror matches the registry.'
+
+echo drop-withdrawn > rules
+check 0 --carries rules
+expect_line 'CURRENT: the mirror matches the registry.'
+expect_line "Carries: 1 of the registry's 1 file."
 
 # The mirror kept all of those files, so each one shows that every later removal was missed.
 awk '$2 == "publish" { print $3, $4, $5 }' journal > mirror
