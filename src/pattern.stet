@@ -21,6 +21,12 @@ pub fn Pattern.prefix(self) -> Str { @pieces[0] }
 // Each name that matches ends with this.
 pub fn Pattern.suffix(self) -> Str { @pieces[@pieces.size - 1] }
 
+// Each name that matches contains this. It's the longest piece between two stars, if there is one.
+pub fn Pattern.middle(self) -> Str {
+  if not @has_star() { return "" }
+  @pieces[1..@pieces.size - 1].max_by(piece => piece.size) else ""
+}
+
 pub fn Pattern.matches(self, name: [u8]) -> Bool {
   if not @has_star() { return name == @prefix().bytes }
   if not name.starts_with(@prefix()) or not name.ends_with(@suffix()) { return false }

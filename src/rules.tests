@@ -44,7 +44,7 @@ table Symbol | text: Str {
   star       | "*"
 }
 
-type Word = List<Symbol> where 1 <= it.size <= 4
+type Word = List<Symbol> where 1 <= it.size <= 6
 
 fn spelled(word: Word) -> Text { word.map(symbol => symbol.text).join("") }
 

@@ -48,12 +48,13 @@ expect_line 'CURRENT: the mirror matches the registry.'
 expect_line "Carries: 100,000 of the registry's 500,000 files."
 expect_line '  line 10020: exclude *-x20*'
 
-# All the rules name one large package, and its files by their whole names, starts or ends.
+# All the rules name one large package, and its files by their whole names, starts, ends or middles.
 awk 'BEGIN {
+  split("v%d.zip v%d.* *v%d.zip *v%d.*", shapes)
   for (i = 1; i <= 500000; i++) {
     print i, "publish big", "v" i ".zip", "aa" > "journal"
     print "big", "v" i ".zip", "aa" > "mirror"
-    if (i % 10 == 0) print "exclude big", (i % 3 == 1 ? "*v" : "v") i (i % 3 == 2 ? ".*" : ".zip") > "rules"
+    if (i % 10 == 0) print "exclude big", sprintf(shapes[i / 10 % 4 + 1], i) > "rules"
   }
 }'
 check 1 --carries rules
