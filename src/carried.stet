@@ -1,13 +1,57 @@
 // The part of the registry that a mirror carries. It has a journal of its own, with the same
 // positions as the whole one, so the mirror can be judged against it like any other.
-import ./journal { Action, Event }
+import ./journal { Action, Event, entry_at, stays_removed }
+import ./listing { Entry, FileId, Listing }
 import ./registry { Registry }
+import ./repairs { repaired }
 import ./rules { Rules }
 
 pub type Part { pub readonly rules: Rules, pub readonly registry: Registry }
 
-// What the event at `index` asks of a mirror with these rules.
+// This defines the carried part of a state, from the whole journal.
+pub spec fn carried_at(events: [Event], rules: Rules, position: Int, id: FileId) -> Entry? {
+  entry = try entry_at(events, position, id)
+  if rules.carries_entry(id, entry) { entry } else { none }
+}
+
+// At each of its positions, the journal `partial` lists just the carried part of the whole one's.
+spec fn lists_carried(partial: [Event], whole: [Event], rules: Rules) -> Bool {
+  every id: FileId {
+    every at in 0..=partial.size {
+      entry_at(partial, at, id) == carried_at(whole, rules, at, id)
+    }
+  }
+}
+
+pub spec fn Part.is_part_of(self, whole: Registry) -> Bool {
+  @registry.events.size == whole.events.size
+    and lists_carried(@registry.events, whole.events, @rules)
+}
+
+// The event at `index` asks this of a mirror with these rules.
+spec fn asks(whole: [Event], rules: Rules, index: Int, asked: Action) -> Bool {
+  event = whole.get(index) else return false
+  match event.action {
+    :publish(id, _) | :withdraw(id) | :restore(id) | :remove(id) if not rules.carries(id) =>
+      asked is :nothing
+    :withdraw(id) if rules.drops_withdrawn => asked == :remove(id)
+    :restore(id) if rules.drops_withdrawn =>
+      entry_at(whole, index, id) is some(entry) and asked == :publish(id, entry.checksum)
+    else => asked == event.action
+  }
+}
+
+proof fn asked_gives_carried(partial: [Event], whole: [Event], rules: Rules, at: Int, id: FileId) {
+  require 0 <= at <= partial.size
+  require every index, event in partial { asks(whole, rules, index, event.action) }
+  claim entry_at(partial, at, id) == carried_at(whole, rules, at, id)
+
+  if at > 0 { asked_gives_carried(partial, whole, rules, at - 1, id) }
+}
+
 fn action_at(whole: Registry, rules: Rules, index: Size) -> Action {
+  claim asks(whole.events, rules, index, result)
+
   action = whole.events[index].action
   match action {
     :publish(id, _) | :withdraw(id) | :restore(id) | :remove(id)
@@ -22,11 +66,47 @@ fn action_at(whole: Registry, rules: Rules, index: Size) -> Action {
 }
 
 pub fn Part.new(whole: Registry, take rules: Rules) -> Part {
+  claim result.is_part_of(whole) and identical(result.rules, old rules)
+
   var events = List<Event>()
   for index, event in whole.events {
+    invariant events.size == index
+    invariant every done, earlier in events { asks(whole.events, rules, done, earlier.action) }
+
     events.push(Event { serial: event.serial, action: action_at(whole, rules, index) })
+  }
+
+  prove every id: FileId, at: Int {
+    if 0 <= at <= events.size {
+      entry_at(events, at, id) == carried_at(whole.events, rules, at, id)
+    }
+  } by {
+    asked_gives_carried(events, whole.events, rules, at, id)
   }
 
   replayed = registry.replay(events) catch _ { panic("a carried file is there when it's marked") }
   Part { rules, registry: replayed }
+}
+
+pub proof fn repairs_give_the_part(whole: Registry, part: Part, mirror: Listing) {
+  spec events = whole.events
+
+  require part.is_part_of(whole)
+
+  // Applying the list gives exactly the carried part of the current listing.
+  claim every id: FileId {
+    repaired(mirror, repairs.plan(part.registry, mirror), id)
+      == carried_at(events, part.rules, events.size, id)
+  }
+
+  // All that's ever done with a file that the registry removed is to delete it.
+  claim every repair in repairs.plan(part.registry, mirror) {
+    if stays_removed(events, repair.id) { repair.step is :delete }
+  }
+
+  prove every id: FileId {
+    if stays_removed(events, id) { entry_at(events, events.size, id) is none }
+  } by {
+    journal.removed_is_absent(events, id)
+  }
 }

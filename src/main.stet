@@ -28,6 +28,13 @@ type Failure = bad_input(Text) | write_failed(Text)
 // Nothing is said about a mirror unless there's a journal to compare it with.
 claim before report.render(_, history, _, _, _) { history.events.size > 0 }
 
+// Nor if a file of rules has none. The part that's judged is always cut from this journal.
+claim before report.render(_, history, _, _, part) {
+  if part is some(carried_part) {
+    not carried_part.rules.is_empty() and carried_part.is_part_of(history)
+  }
+}
+
 // Nor if any input stops in the middle of a line. There's no other way to read one.
 claim before report.render(_, _, _, _, _) {
   every io.Reader.read_all(_, _) returned contents {

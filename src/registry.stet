@@ -162,6 +162,7 @@ pub fn Registry.file_count(self) -> Int {
 
 pub fn Registry.past_entry(self, position: Size, id: FileId) -> Entry? {
   require position <= @head()
+  claim result == entry_at(@events, position, id)
 
   (try @timelines.get(id)).past_entry(position)
 }

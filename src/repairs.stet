@@ -19,7 +19,7 @@ pub Repair is Shown {
 }
 
 // What a mirror lists for a file once it has applied the repairs in order.
-spec fn repaired(mirror: Listing, repairs: [Repair], id: FileId) -> Entry? {
+pub spec fn repaired(mirror: Listing, repairs: [Repair], id: FileId) -> Entry? {
   last = repairs.last() else return mirror.get(id)
   before = repaired(mirror, repairs[..repairs.size - 1], id)
   if last.id != id { return before }
@@ -88,6 +88,11 @@ pub fn plan(registry: Registry, mirror: Listing) -> List<Repair> {
   // All that's ever done with a removed file is to delete it.
   claim every repair in result {
     if stays_removed(events, repair.id) { repair.step is :delete }
+  }
+
+  // So it is with any other that isn't listed now, such as one that isn't carried.
+  claim every repair in result {
+    (repair.step is :delete) == (entry_at(events, events.size, repair.id) is none)
   }
 
   var repairs = List<Repair>()
