@@ -1,6 +1,6 @@
 // These tests run the real main on a simulated machine.
 import server/scenarios { CommandResult, run_command, start_command }
-import ./model { History, Step }
+import ./model { History, RuleList, Step }
 
 fn with_files(journal: Str, mirror: Str, scene: fn()) {
   scenarios.run(main, autostart: false, files: [("journal", journal), ("mirror", mirror)], scene)
@@ -53,6 +53,7 @@ test "a current mirror needs no repairs" with scenarios {
 
 const example_journal = embed "../example/journal.txt"
 const example_mirror = embed "../example/mirror.txt"
+const example_rules = embed "../example/carried.txt"
 
 test "the example has lag, a skipped run and a foreign entry" with scenarios {
   with_files(example_journal.utf8_lossy(), example_mirror.utf8_lossy(), () => {
@@ -279,6 +280,12 @@ test "a very long line is read whole" with scenarios {
   })
 }
 
+fn outcome_of(case: model.Case) -> CommandResult {
+  if case.journal.is_empty() { return refused(no_events) }
+  exit_code: u8 = if case.report.starts_with("BROKEN") { 1 } else { 0 }
+  CommandResult { exit_code, stdout: case.report }
+}
+
 test "the command's report and exit code are the model's" (
   history: History,
   stop: u8,
@@ -286,13 +293,7 @@ test "the command's report and exit code are the model's" (
 ) with scenarios {
   case = model.case_of(history, stop, damage)
   with_files(case.journal, case.listing, () => {
-    exit_code: u8 = if case.report.starts_with("BROKEN") { 1 } else { 0 }
-    expect run_command("journal mirror")
-      == if case.journal.is_empty() {
-        refused(no_events)
-      } else {
-        CommandResult { exit_code, stdout: case.report }
-      }
+    expect run_command("journal mirror") == outcome_of(case)
   })
 }
 
@@ -326,7 +327,7 @@ test "a line that ends in CRLF is whole" with scenarios {
   })
 }
 
-type Source = journal_file | listing_file | standard_input
+type Source = journal_file | listing_file | standard_input | rules_file
 
 // Runs the command on the example, but with `input` in place of what this source would give.
 fn expect_cut_off(source: Source, view: report.View, input: [u8]) {
@@ -335,6 +336,7 @@ fn expect_cut_off(source: Source, view: report.View, input: [u8]) {
       :journal_file => ("export", "export mirror")
       :listing_file => ("export", "journal export")
       :standard_input => ("standard input", "journal -")
+      :rules_file => ("export", "journal mirror --carries export")
     }
 
     scenarios.write_file("export", input)
@@ -349,7 +351,12 @@ test "a good input that's cut anywhere inside a line is refused" (
   has_crlf: Bool,
   position: u16,
 ) with scenarios {
-  example = if source is :journal_file { example_journal } else { example_mirror }
+  example = match source {
+    :journal_file => example_journal
+    :listing_file | :standard_input => example_mirror
+    :rules_file => example_rules
+  }
+
   whole = example.replace("\n", if has_crlf { "\r\n" } else { "\n" })
   last = Int(position) % whole.size
   if whole[last] != '\n' { expect_cut_off(source, view, whole[..last + 1]) }
@@ -710,5 +717,17 @@ test "a misspelled rule is listed before the entries that it leaves out" with sc
         delete requests 1.0
         delete zip 1.0
       """)
+  })
+}
+
+test "with rules, the command's report and exit code are the model's" (
+  history: History,
+  stop: u8,
+  damage: List<Step>,
+  lines: RuleList,
+) with scenarios {
+  case = model.case_of(history, stop, damage, lines)
+  with_rules(case.journal, case.listing, case.rules, () => {
+    expect run_command("journal mirror --carries rules") == outcome_of(case)
   })
 }

@@ -507,13 +507,18 @@ fn World.report(self, mirror: State) -> Text {
   text
 }
 
-// Two inputs for the whole command, and the report that they should get.
-pub data Case { journal: Text, listing: Text, report: Text }
+// Inputs for the whole command, and the report that they should get.
+pub data Case { journal: Text, listing: Text, rules: Text, report: Text }
 
-pub fn case_of(history: History, stop: u8, damage: [Step]) -> Case {
-  world = World(history)
+pub fn case_of(history: History, stop: u8, damage: [Step], rules: RuleList? = none) -> Case {
+  world = if rules is some(lines) { World.carrying(history, lines) } else { World(history) }
   mirror = world.damaged(stop, damage)
-  Case { journal: world.journal(), listing: as_listing(mirror), report: world.report(mirror) }
+  Case {
+    journal: world.journal(),
+    listing: as_listing(mirror),
+    rules: world.rules_text(),
+    report: world.report(mirror),
+  }
 }
 
 test "a faithful copy of any state is behind or current, and nothing is flagged" (
