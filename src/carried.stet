@@ -41,14 +41,6 @@ spec fn asks(whole: [Event], rules: Rules, index: Int, asked: Action) -> Bool {
   }
 }
 
-proof fn asked_gives_carried(partial: [Event], whole: [Event], rules: Rules, at: Int, id: FileId) {
-  require 0 <= at <= partial.size
-  require every index, event in partial { asks(whole, rules, index, event.action) }
-  claim entry_at(partial, at, id) == carried_at(whole, rules, at, id)
-
-  if at > 0 { asked_gives_carried(partial, whole, rules, at - 1, id) }
-}
-
 fn action_at(whole: Registry, rules: Rules, index: Size) -> Action {
   claim asks(whole.events, rules, index, result)
 
@@ -74,14 +66,6 @@ pub fn Part.new(whole: Registry, take rules: Rules) -> Part {
     invariant every done, earlier in events { asks(whole.events, rules, done, earlier.action) }
 
     events.push(Event { serial: event.serial, action: action_at(whole, rules, index) })
-  }
-
-  prove every id: FileId, at: Int {
-    if 0 <= at <= events.size {
-      entry_at(events, at, id) == carried_at(whole.events, rules, at, id)
-    }
-  } by {
-    asked_gives_carried(events, whole.events, rules, at, id)
   }
 
   replayed = registry.replay(events) catch _ { panic("a carried file is there when it's marked") }

@@ -92,7 +92,6 @@ pub proof fn match_is_possible(pattern: Pattern, name: [u8]) {
   claim if pattern.describes(name) { pattern.may_match(name) }
 
   each_appears(pattern.pieces, 1, name, pattern.prefix().size)
-  prove appears_at(name, "", 0)
 }
 
 pub fn Pattern.matches(self, name: [u8]) -> Bool {

@@ -32,10 +32,8 @@ fn Group.collect(self, name: [u8], edit found: List<Size>) {
       }
     }
 
-    spec before = found
     places = if size == 0 { 1 } else { name.size - size + 1 }
     for at in 0..places {
-      invariant every number in before { found.has(number) }
       invariant every middle: List<u8>, number: Size, earlier: Int {
         if @has(middle, number)
             and middle.size == size
@@ -43,10 +41,6 @@ fn Group.collect(self, name: [u8], edit found: List<Size>) {
             and appears_at(name, middle, earlier) {
           found.has(number)
         }
-      }
-
-      prove every middle: List<u8> {
-        if middle.size == size and appears_at(name, middle, at) { name[at..at + size] == middle }
       }
 
       if @by_middle.get(name[at..at + size]) is some(numbers) { found.extend(numbers) }
@@ -94,14 +88,6 @@ pub fn PatternIndex.candidates(self, name: [u8]) -> List<Size> {
 
     if max(prefix_size, suffix_size) > name.size { continue }
     ends = name[..prefix_size] + name[name.size - suffix_size..]
-
-    prove every pattern: Pattern {
-      if pattern.may_match(name)
-          and pattern.prefix().size == prefix_size
-          and pattern.suffix().size == suffix_size {
-        ends == pattern.prefix().bytes + pattern.suffix().bytes
-      }
-    }
 
     if @by_ends.get(ends) is some(group) { group.collect(name, edit found) }
   }

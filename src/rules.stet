@@ -181,7 +181,6 @@ pub fn Rules.unmatched(self, events: [Event]) -> List<Filter> {
 
   var is_matched = List.filled(@filters.size, false)
   for done, event in events {
-    invariant is_matched.size == @filters.size
     invariant every index, filter in @filters {
       is_matched[index] == filter.matches_a_publication(events[..done])
     }

@@ -53,21 +53,10 @@ pub fn Timeline.latest(self) -> Entry? {
   (try @changes.last()).entry
 }
 
-proof fn later_changes_are_ignored(changes: [Change], done: Size, position: Int) {
-  require done <= changes.size
-  require every index in done..changes.size { changes[index].position > position }
-  claim entry_in(changes, position) == entry_in(changes[..done], position)
-
-  if done < changes.size {
-    later_changes_are_ignored(changes[..changes.size - 1], done, position)
-  }
-}
-
 pub fn Timeline.past_entry(self, position: Int) -> Entry? {
   claim result == entry_in(@changes, position)
 
   done = @changes.partition_point(change => change.position <= position)
-  proof later_changes_are_ignored(@changes, done, position)
   (try @changes[..done].last()).entry
 }
 
