@@ -1,7 +1,7 @@
 # mirrorcheck
 
 Compares a package mirror's listing with the registry's journal. It finds how far the mirror has
-caught up and what delay can't explain, and prints a repair list. It only reads the two files.
+caught up and what delay can't explain, and prints a repair list. It only reads the files it's given.
 
 Build it with `stet build`, and run it:
 
@@ -62,6 +62,60 @@ and the download succeeded:
 - **An empty listing** is a copy of the start, so it's merely behind, and exits with 0. A failed
   download looks the same.
 
+## A mirror that carries only part of the registry
+`--carries RULES` names a file that says what the mirror leaves out on purpose, with these lines:
+
+    include PACKAGE [FILE]
+    exclude PACKAGE [FILE]
+    drop-withdrawn
+
+PACKAGE and FILE are patterns for a whole name. `*` matches any run of characters, even none, and every
+other character matches only itself. No FILE means `*`. The last line that matches a file decides. If
+none does, the file is carried, unless the first `include` or `exclude` line is an `include`.
+
+`drop-withdrawn` may stand anywhere. It says that the mirror removes a file when it's withdrawn, and
+treats any restoration as a publication of the checksum that the registry then had.
+
+    $ cat example/carried.txt
+    include left*
+    include parser 2.*
+    exclude parser 2.1
+    include zpi
+    drop-withdrawn
+    $ tmp/main example/journal.txt example/mirror.txt --carries example/carried.txt
+    BROKEN: delay can't explain 2 files.
+    Position: 110, which explains 4 of 6 entries.
+    Lag: 2 events (111-112), which alone leaves 2 files out of date.
+    Carries: 4 of the registry's 7 files.
+
+    Rules that match nothing:
+      line 4: include zpi
+
+    Foreign entries:
+      zip 3.0 ffff: the journal never had this checksum
+
+    Entries outside the rules:
+      lef-pad 1.0 bad0: no line includes it
+
+    Repairs:
+      delete lef-pad 1.0
+      delete left-pad 1.1
+      delete zip 3.0
+      fetch parser 2.3 c2c3
+
+The mirror is compared with the carried part of each state. Positions, counts of events and the events
+that are printed are still the whole journal's, and so is all of `--show spans`. RULES is read and
+refused like the other inputs, and is also refused if it has no rules.
+
+**Read the report before you apply the repairs,** since they delete whatever isn't carried. A misspelled
+rule shows under "Rules that match nothing", but `--show repairs` gives no such warning. Nor does any
+view if RULES was cut just after a newline.
+
+On two million events, ten thousand rules that name their package exactly and twenty with `*` in it add
+up to two thirds to the time, and up to 1 GB. A rule with `*` in its package is tried on every file, so
+thousands of those are slow. So are thousands for one large package whose FILE patterns all share their
+start, their end and their longest piece between stars.
+
 ## Reading the report
 - **The position** is the serial after which the most of the mirror's entries were correct, or 0 for
   the start. A tie goes to the one at which the mirror lacks the fewest files, and then to the latest.
@@ -79,6 +133,10 @@ and the download succeeded:
 - **An entry that's ahead** only became correct after the position.
 - **A foreign entry** was never correct: its checksum is unknown or another file's, or it's marked
   withdrawn and never was.
+- **An entry outside the rules** is one that the registry did list, but its file isn't carried, or it's
+  marked withdrawn under `drop-withdrawn`. Like a foreign one, it shows nothing about skips.
+- **A rule that matches nothing** matches no file that the journal ever published. It doesn't change the
+  verdict.
 - **The repairs** are `delete`, `withdraw`, `restore` and `fetch`, which replaces any copy that the
   mirror has, and ends in `withdrawn` if the file has to be marked. The names after `delete` may come
   from the mirror, so don't trust them as paths. Don't retype them either, since one can look just like
@@ -92,8 +150,8 @@ These hold whenever the program finishes. They're about each line that's read an
 and stop short of the printed text. `entry_at` in src/journal.stet defines what the registry listed at
 each position, and the rest takes that on trust.
 
-- No view is made if the bytes that were read from either input end in the middle of a line, or if the
-  journal has no events.
+- No view is made if the bytes that were read from any input end in the middle of a line, if the
+  journal has no events, or if RULES has no rules.
 - A line that isn't blank is refused, or adds just the entry or event that it spells. It never replaces
   an earlier one. A well-formed line is accepted if its serial rises, or its file is new to the listing.
 - Two checksums match only if they're spelled the same, or are both hex and differ only in case.
@@ -121,7 +179,24 @@ each position, and the rest takes that on trust.
 - A repair that's spelled out is in ASCII alone. That the right ones are, with the right code points,
   is only tested.
 
-The runtime enforces that only the two operands are read, by the limits in package.stet.
+With `--carries`, the mirror is judged against a journal of the carried part. What's said above of the
+position, missed events and repairs is then about that journal. These are proved too:
+
+- A line of RULES that isn't blank is refused, or adds just the rule that it spells.
+- A name matches a pattern just if it's the pattern's text with any bytes in place of each `*`.
+- A file is left out just if the last line that matches it is an `exclude`, or none matches and the
+  first is an `include`. The index that makes this quick never misses a line.
+- The rules that are said to match nothing are just those that match no publication.
+- At each position, the carried journal lists exactly the carried part of what the registry did.
+- A faithful copy of the carried part of a past state is called behind, or current if the present one's
+  is the same. Anything else is called broken.
+- The flagged files are exactly those that differ from the carried part at the position. One is called
+  foreign just if the registry never listed its entry, so an unknown checksum always is, whatever the
+  rules say. It's called outside the rules just if its entry was listed and isn't carried.
+- Applying the repair list gives exactly the carried part of the current listing, and the only repair
+  for a file that stays removed is `delete`.
+
+The runtime enforces that only the two operands and RULES are read, by the limits in package.stet.
 
 ## What's only tested
 - Splitting the inputs into lines and passing each one on, and refusing an input whose read fails.
@@ -134,9 +209,13 @@ The runtime enforces that only the two operands are read, by the limits in packa
   is taken to be the journal's end. There the gap gives at most one run, inside it.
 - The lag's counts, the reason given for a foreign entry, the order of lines, and that a wrong mark is
   mended without a fetch.
+- With `--carries`: that a good rule is never refused, the rules' line numbers, the counts of files, and
+  which reason is given for an entry outside the rules. Also that each view is given the right one of the
+  two journals, and that an event which concerns no carried file plays no part in the skips.
 - That the program doesn't crash. Indexes and sums that aren't proved safe are checked as it runs.
 
 src/model.tests compares all three views with a slow model, on generated journals with gaps in their
-serials. Its mirrors are damaged at random, or skip any choice of events and stop anywhere.
+serials, with and without rules. Its mirrors are damaged at random, or skip any choice of events and stop
+anywhere. src/pattern.tests tries every short pattern on every short name.
 src/report.tests draws names of any characters, and reads back the repairs that are spelled out.
-test/large.sh runs the built program on half a million events.
+test/large.sh runs the built program on half a million events, and on up to 50,000 rules.

@@ -731,3 +731,29 @@ test "with rules, the command's report and exit code are the model's" (
     expect run_command("journal mirror --carries rules") == outcome_of(case)
   })
 }
+
+test "the example's rules account for its skipped run" with scenarios {
+  with_rules(example_journal.utf8_lossy(), example_mirror.utf8_lossy(), example_rules, () => {
+    expect run_command("journal mirror --carries rules") == printed(1, """
+      BROKEN: delay can't explain 2 files.
+      Position: 110, which explains 4 of 6 entries.
+      Lag: 2 events (111-112), which alone leaves 2 files out of date.
+      Carries: 4 of the registry's 7 files.
+
+      Rules that match nothing:
+        line 4: include zpi
+
+      Foreign entries:
+        zip 3.0 ffff: the journal never had this checksum
+
+      Entries outside the rules:
+        lef-pad 1.0 bad0: no line includes it
+
+      Repairs:
+        delete lef-pad 1.0
+        delete left-pad 1.1
+        delete zip 3.0
+        fetch parser 2.3 c2c3
+      """)
+  })
+}
