@@ -111,8 +111,8 @@ refused like the other inputs, and is also refused if it has no rules.
 rule shows under "Rules that match nothing", but `--show repairs` gives no such warning. Nor does any
 view if RULES was cut just after a newline.
 
-On two million events, ten thousand rules that name their package exactly and twenty with `*` in it add
-up to two thirds to the time, and up to 1 GB. A rule with `*` in its package is tried on every file, so
+On two million events, ten thousand rules that name their package exactly and twenty with `*` in it can
+double the time, and add up to 1 GB. A rule with `*` in its package is tried on every file, so
 thousands of those are slow. So are thousands for one large package whose FILE patterns all share their
 start, their end and their longest piece between stars.
 
@@ -180,7 +180,7 @@ each position, and the rest takes that on trust.
   is only tested.
 
 With `--carries`, the mirror is judged against a journal of the carried part. What's said above of the
-position, missed events and repairs is then about that journal. These are proved too:
+verdict, position, missed events and repairs is then about that journal. These are proved too:
 
 - A line of RULES that isn't blank is refused, or adds just the rule that it spells.
 - A name matches a pattern just if it's the pattern's text with any bytes in place of each `*`.
