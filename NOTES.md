@@ -1,5 +1,15 @@
 # Notes
 
+## Open question
+**What should `--up-to` do with a file that was listed at SERIAL, and removed afterwards?** Its ticket
+aims the repairs at the listing at SERIAL, which would fetch the file. SPEC.md says that they never
+restore a removed package (rule 6), and the ticket doesn't lift that, so the rule wins:
+
+- A mirror that lacks the file doesn't fetch it.
+- One that has it with another checksum or mark than at SERIAL deletes it.
+- One that has it just as it was at SERIAL keeps it, as the ticket asks, since nothing is brought back.
+  Should that copy be deleted too? It may have been removed for being harmful.
+
 ## Rules that must always hold
 The first nine are about inputs that aren't refused. With `--carries`, a state or the current listing
 means its carried part, and under `drop-withdrawn` a mirror applies a withdrawal as a removal, and any
@@ -9,8 +19,9 @@ restoration as a publication of the checksum that the registry then had.
 2. A mirror that matches no past state is always called broken.
 3. A file whose checksum never appeared in the journal is always flagged as foreign, carried or not.
 4. No position explains more of the mirror's entries than the one that's reported.
-5. Applying the repair list, as it's printed, gives exactly the registry's current listing.
-6. The repair list never brings back a removed file or package.
+5. Applying the repair list, as it's printed, gives exactly the registry's current listing. With
+   `--up-to`, it gives the listing at SERIAL, less the files that rule 6 keeps out.
+6. The repair list never brings back a removed file or package, even one that was removed after SERIAL.
 7. An event that the mirror applied is never called plainly missed, if the mirror applied some of the
    journal's events in order and did nothing else.
 8. Nor is an event that such a mirror hasn't reached yet.
@@ -21,6 +32,11 @@ restoration as a publication of the checksum that the registry then had.
 12. Each repair with a character outside ASCII is also spelled out in the report, in ASCII alone.
 13. An event that concerns no carried file is never missed or in doubt, and never ends a run.
 14. A rules file with no rules never gets a verdict or a repair list.
+15. Once the repairs up to a SERIAL are applied, every entry that the mirror has is one that the
+    registry listed at SERIAL.
+16. With the journal's last serial, the repairs are just those given without `--up-to`.
+17. A SERIAL that's accepted changes nothing but the repairs.
+18. A SERIAL that's above the journal's last, negative or not a number never gets a view.
 
 ## Other rules
 - An input with no final newline is called cut off, with its last line's number, whatever else is wrong
@@ -58,3 +74,9 @@ restoration as a publication of the checksum that the registry then had.
 - A rule matches something even if a later line always overrides it, or the file has since been removed.
 - Under `drop-withdrawn`, an entry that's still marked after the registry restored it is mended by
   `restore`, like any other wrong mark.
+- SERIAL is decimal digits, and may start with `+` or zeros, which the heading leaves out. Its form is
+  checked before any input, and whether it's past the journal's end just after the journal.
+- Under `--up-to`, a removed name that was published again still counts as removed, unless one of those
+  publications has the checksum that it had at SERIAL. A checksum that was only replaced is fetched.
+- Under `--up-to` and `drop-withdrawn`, a file that was withdrawn after SERIAL is fetched, since the
+  registry didn't remove it.
