@@ -57,6 +57,15 @@ pub proof fn removed_is_absent(events: [Event], id: FileId) {
   claim if stays_removed(events, id) { entry_at(events, events.size, id) is none }
 }
 
+// The file or its package was removed, and the file hasn't been published with this checksum since.
+// So a name that's used again doesn't bring back what it held before.
+pub spec fn copy_stays_removed(events: [Event], id: FileId, checksum: Text) -> Bool {
+  any index in 0..events.size {
+    removes(events[index], id)
+      and every later in index + 1..events.size { events[later].action != :publish(id, checksum) }
+  }
+}
+
 pub spec fn has_checksum(events: [Event], checksum: Str) -> Bool {
   any event in events {
     event.action is :publish(_, published) and published == checksum

@@ -60,6 +60,16 @@ pub fn Timeline.past_entry(self, position: Int) -> Entry? {
   (try @changes[..done].last()).entry
 }
 
+// Whether the file has been absent since it last had this checksum, or never had it.
+pub fn Timeline.has_lost(self, checksum: Str) -> Bool {
+  for change in reverse @changes {
+    entry = change.entry else return true
+    if entry.checksum == checksum { return false }
+  }
+
+  true
+}
+
 // The positions up to `head` at which the file's entry was `wanted`, in order. There can be several
 // spans, as when a file is withdrawn and then restored.
 pub fn Timeline.spans_of(self, wanted: Entry?, head: Size) -> List<Span> {
