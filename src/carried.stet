@@ -3,7 +3,7 @@
 import ./journal { Action, Event, entry_at, stays_removed }
 import ./listing { Entry, FileId, Listing }
 import ./registry { Registry }
-import ./repairs { repaired }
+import ./repairs { Target, repaired }
 import ./rules { Rules }
 
 pub type Part { pub readonly rules: Rules, pub readonly registry: Registry }
@@ -74,17 +74,18 @@ pub fn Part.new(whole: Registry, take rules: Rules) -> Part {
 
 pub proof fn repairs_give_the_part(whole: Registry, part: Part, mirror: Listing) {
   spec events = whole.events
+  spec target = Target { whole, followed: part.registry, position: events.size }
 
   require part.is_part_of(whole)
 
   // Applying the list gives exactly the carried part of the current listing.
   claim every id: FileId {
-    repaired(mirror, repairs.plan(part.registry, mirror), id)
+    repaired(mirror, repairs.plan(target, mirror), id)
       == carried_at(events, part.rules, events.size, id)
   }
 
   // All that's ever done with a file that the registry removed is to delete it.
-  claim every repair in repairs.plan(part.registry, mirror) {
+  claim every repair in repairs.plan(target, mirror) {
     if stays_removed(events, repair.id) { repair.step is :delete }
   }
 

@@ -149,12 +149,6 @@ fn latest(timelines: Timelines, id: FileId) -> Entry? {
 // The position after the last event.
 pub fn Registry.head(self) -> Size { @events.size }
 
-pub fn Registry.current_entry(self, id: FileId) -> Entry? {
-  claim result == entry_at(@events, @events.size, id)
-
-  latest(@timelines, id)
-}
-
 // The size of the current listing.
 pub fn Registry.file_count(self) -> Int {
   @timelines.count((_, timeline) => timeline.latest() is not none)

@@ -1,7 +1,8 @@
 import ./samples { events_of, file }
 
 fn current(journal: Str, package: Str, name: Str) -> Entry? {
-  replay(events_of(journal)).current_entry(file(package, name))
+  history = replay(events_of(journal))
+  history.past_entry(history.head(), file(package, name))
 }
 
 const published = "1 publish pad 1 aa\n2 publish pad 2 bb\n3 publish pad2 1 cc\n"

@@ -1,11 +1,15 @@
-// The steps that bring a mirror to the registry's current listing. They go straight there and don't
-// replay events, so a file that was published and then removed is never fetched on the way.
-import ./journal { Event, entry_at, stays_removed }
+// The steps that bring a mirror to the registry's listing at a position. They go straight there and
+// don't replay events, so a file that was published and then removed is never fetched on the way.
+import ./journal { Event, copy_stays_removed, entry_at, stays_removed }
 import ./listing { Entry, FileId, Listing }
 import ./registry { Registry }
 
 pub type Step = delete | fetch(Entry) | withdraw | restore
 pub data Repair { id: FileId, step: Step }
+
+// The repairs aim at what `followed` listed at the position. That's `whole` or its carried part.
+// Only `whole` says what was removed, since a part's journal may give a withdrawal as a removal.
+pub data Target { whole: read Registry, followed: read Registry, position: Size }
 
 pub Repair is Shown {
   fn text(self) -> Text {
@@ -31,8 +35,8 @@ pub spec fn repaired(mirror: Listing, repairs: [Repair], id: FileId) -> Entry? {
   }
 }
 
-fn step_between(held: Entry?, current: Entry?) -> Step {
-  wanted = current else return :delete
+fn step_between(held: Entry?, after: Entry?) -> Step {
+  wanted = after else return :delete
   if held is some(entry) and entry.checksum == wanted.checksum {
     if wanted.is_withdrawn { :withdraw } else { :restore }
   } else {
@@ -40,75 +44,90 @@ fn step_between(held: Entry?, current: Entry?) -> Step {
   }
 }
 
-spec fn differs(registry: Registry, mirror: Listing, id: FileId) -> Bool {
-  mirror.get(id) != entry_at(registry.events, registry.events.size, id)
+// What the repairs leave a mirror with for a file. That's what was listed at the position, unless
+// getting there would bring back what the registry has removed since.
+spec fn goal(target: Target, mirror: Listing, id: FileId) -> Entry? {
+  listed = try entry_at(target.followed.events, target.position, id)
+  is_removed = copy_stays_removed(target.whole.events, id, listed.checksum)
+  if is_removed and mirror.get(id) != listed { none } else { listed }
+}
+
+// What takes the place of a mirror's wrong or missing entry.
+fn replacement(target: Target, id: FileId) -> Entry? {
+  listed = try target.followed.past_entry(target.position, id)
+  is_current = target.position == target.whole.head()
+  if is_current or target.whole.may_fetch(id, listed.checksum) { listed } else { none }
+}
+
+spec fn differs(target: Target, mirror: Listing, id: FileId) -> Bool {
+  mirror.get(id) != goal(target, mirror, id)
 }
 
 // Deletions come first, since a file that shouldn't be served does the most harm.
-fn files_that_differ(registry: Registry, mirror: Listing) -> List<FileId> {
-  claim every id: FileId { result.has(id) == differs(registry, mirror, id) }
+fn files_that_differ(target: Target, mirror: Listing) -> List<FileId> {
+  claim every id: FileId { result.has(id) == differs(target, mirror, id) }
   claim result.all_distinct(id => id)
 
   var ids = List<FileId>()
   for id, entry in mirror {
     invariant every other: FileId {
       ids.has(other)
-        == (mirror.has(other) and not _rest.has(other) and differs(registry, mirror, other))
+        == (mirror.has(other) and not _rest.has(other) and differs(target, mirror, other))
     }
 
-    if registry.current_entry(id) != entry { ids.push(id) }
+    if target.followed.past_entry(target.position, id) != entry { ids.push(id) }
   }
 
-  for id, timeline in registry.timelines {
+  for id, timeline in target.followed.timelines {
     invariant every other: FileId {
       ids.has(other)
-        == ((mirror.has(other) or not _rest.has(other)) and differs(registry, mirror, other))
+        == ((mirror.has(other) or not _rest.has(other)) and differs(target, mirror, other))
     }
 
-    if timeline.latest() is not none and not mirror.has(id) { ids.push(id) }
+    is_missing = timeline.past_entry(target.position) is not none and not mirror.has(id)
+    if is_missing and replacement(target, id) is not none { ids.push(id) }
   }
 
-  ids.sorted_by(id => (registry.current_entry(id) is not none, id))
+  ids.sorted_by(id => (replacement(target, id) is not none, id))
 }
 
-pub fn plan(registry: Registry, mirror: Listing) -> List<Repair> {
-  spec events = registry.events
+pub fn plan(target: Target, mirror: Listing) -> List<Repair> {
+  spec events = target.followed.events
 
-  // Applying the list gives exactly the registry's current listing.
-  claim every id: FileId {
-    repaired(mirror, result, id) == entry_at(events, events.size, id)
+  claim every id: FileId { repaired(mirror, result, id) == goal(target, mirror, id) }
+
+  // At the journal's end, applying the list gives exactly the current listing.
+  claim if target.position == events.size {
+    every id: FileId {
+      repaired(mirror, result, id) == entry_at(events, events.size, id)
+    }
   }
 
   // A file that's already right is left alone, and no file has two repairs.
   claim result.all_distinct(repair => repair.id)
   claim every repair in result {
-    mirror.get(repair.id) != entry_at(events, events.size, repair.id)
+    mirror.get(repair.id) != entry_at(events, target.position, repair.id)
   }
 
-  // All that's ever done with a removed file is to delete it.
+  // All that's ever done with a removed file is to delete it, whatever the position.
   claim every repair in result {
-    if stays_removed(events, repair.id) { repair.step is :delete }
+    if stays_removed(target.whole.events, repair.id) { repair.step is :delete }
   }
 
-  // So it is with any other that isn't listed now, such as one that isn't carried.
+  // So it is with any other that the mirror shouldn't have, such as one that isn't carried.
   claim every repair in result {
-    (repair.step is :delete) == (entry_at(events, events.size, repair.id) is none)
+    (repair.step is :delete) == (goal(target, mirror, repair.id) is none)
   }
 
   var repairs = List<Repair>()
-  ids = files_that_differ(registry, mirror)
+  ids = files_that_differ(target, mirror)
   for index, id in ids {
     invariant every other: FileId {
       repaired(mirror, repairs, other)
-        == if ids[..index].has(other) {
-          entry_at(events, events.size, other)
-        } else {
-          mirror.get(other)
-        }
+        == if ids[..index].has(other) { goal(target, mirror, other) } else { mirror.get(other) }
     }
 
-    proof journal.removed_is_absent(events, id)
-    repairs.push(Repair { id, step: step_between(mirror.get(id), registry.current_entry(id)) })
+    repairs.push(Repair { id, step: step_between(mirror.get(id), replacement(target, id)) })
   }
 
   repairs

@@ -3,7 +3,7 @@ import ./carried { Part }
 import ./diagnosis { Cause, Diagnosis, Fault }
 import ./listing { Entry, FileId, Listing }
 import ./registry { Registry }
-import ./repairs { Repair }
+import ./repairs { Repair, Target }
 import ./rules { Rules }
 import ./skips { Run }
 import ./spans { Span }
@@ -20,7 +20,8 @@ pub fn render(
 ) -> Text {
   match view {
     :report => full(registry, mirror, found, part)
-    :repairs => as_lines(repairs.plan(followed(registry, part), mirror).map(repair => "{repair}"))
+    :repairs =>
+      as_lines(repairs_to(registry.head(), registry, mirror, part).map(repair => "{repair}"))
     :spans => as_lines(
       mirror.keys()
         .sorted()
@@ -32,8 +33,12 @@ pub fn render(
 // What the mirror is meant to copy.
 fn followed(registry: Registry, part: Part?) -> read Registry { part?.registry else registry }
 
+fn repairs_to(position: Size, registry: Registry, mirror: Listing, part: Part?) -> List<Repair> {
+  repairs.plan(Target { whole: registry, followed: followed(registry, part), position }, mirror)
+}
+
 fn full(registry: Registry, mirror: Listing, found: Diagnosis, part: Part?) -> Text {
-  plan = repairs.plan(followed(registry, part), mirror)
+  plan = repairs_to(registry.head(), registry, mirror, part)
   skipped = skips.find(followed(registry, part), mirror, found.fit.position)
   var summary: List<Text> = [
     verdict_line(found),
