@@ -13,7 +13,7 @@ pub type Action =
 pub data Event { serial: Int, action: Action }
 
 // A position is a number of events from the start, so 0 is the empty registry, and the event with
-// index i leads to position i + 1. Serials may have gaps, and are only for people to read.
+// index i leads to position i + 1. Serials may have gaps, and are only for the operator.
 //
 // This defines what the registry listed for a file at a position. It's the meaning of the journal,
 // which the claims in the other modules refer to.
@@ -28,6 +28,16 @@ pub spec fn entry_at(events: [Event], position: Int, id: FileId) -> Entry? {
     :remove_package(package) if package == id.package => none
     else => before
   }
+}
+
+// A serial that the operator gave, and the position that it stands for.
+pub data Cutoff { serial: Int, position: Size }
+
+// None if the serial is past the journal's end. One in a gap stands for the last event before it.
+pub fn cutoff_at(events: [Event], serial: Int) -> Cutoff? {
+  if serial > (try events.last()).serial { return none }
+  last = events.find_last_where(event => event.serial <= serial)
+  Cutoff { serial, position: if last is some(index) { index + 1 } else { 0 } }
 }
 
 pub fn Action.names(self, id: FileId) -> Bool {

@@ -4,7 +4,7 @@ import io
 import system
 import ./carried { Part }
 import ./diagnosis { Verdict }
-import ./journal { Event }
+import ./journal { Cutoff, Event }
 import ./listing { Listing }
 import ./registry { Registry }
 import ./report
@@ -17,26 +17,39 @@ data Options {
   listing: cli.FileOrDash,      // the mirror's listing, or - for standard input
   show: report.View = :report,  // the report, just the repair list, or when each entry was correct
   carries: cli.File?,           // the rules of a mirror that carries only part of the registry
+  up_to: WholeNumber?,          // aim the repairs at the listing as it stood after this serial
+}
+
+// This is text, since a number that's too large for an Int is still just past the journal's end.
+type WholeNumber = Text where is_whole_number(it), "has to be a whole number, 0 or more"
+
+fn is_whole_number(text: Str) -> Bool {
+  digits = text.trim_prefix("+")
+  not digits.is_empty() and digits.bytes.all(byte => byte.is_digit())
 }
 
 Options is cli.Cli {
-  journal as "JOURNAL", listing as "LISTING", show as "--show", carries as "--carries RULES"
+  journal as "JOURNAL",
+  listing as "LISTING",
+  show as "--show",
+  carries as "--carries RULES",
+  up_to as "--up-to SERIAL"
 }
 
 type Failure = bad_input(Text) | write_failed(Text)
 
 // Nothing is said about a mirror unless there's a journal to compare it with.
-claim before report.render(_, history, _, _, _) { history.events.size > 0 }
+claim before report.render(_, history, _, _, _, _) { history.events.size > 0 }
 
 // Nor if a file of rules has none. The part that's judged is always cut from this journal.
-claim before report.render(_, history, _, _, part) {
+claim before report.render(_, history, _, _, part, _) {
   if part is some(carried_part) {
     not carried_part.rules.is_empty() and carried_part.is_part_of(history)
   }
 }
 
 // Nor if any input stops in the middle of a line. There's no other way to read one.
-claim before report.render(_, _, _, _, _) {
+claim before report.render(_, _, _, _, _, _) {
   every io.Reader.read_all(_, _) returned contents {
     contents.is_empty() or contents.last() == '\n'
   }
@@ -108,6 +121,14 @@ fn read_rules(file: cli.File) -> Rules {
   parsed
 }
 
+fn find_cutoff(history: Registry, given: WholeNumber) -> Cutoff {
+  if given.to_int() is some(serial) and journal.cutoff_at(history.events, serial) is some(cutoff) {
+    return cutoff
+  }
+
+  fail Failure.bad_input("--up-to {given} is past the journal's end, so the journal may be stale")
+}
+
 // Every mirror lags a little, so that isn't an error.
 table exit_code(verdict: Verdict) -> u8 {
   :current or :behind => 0
@@ -116,6 +137,7 @@ table exit_code(verdict: Verdict) -> u8 {
 
 fn run(options: Options) -> u8 {
   history = read_journal(options.journal)
+  up_to = options.up_to.map(given => find_cutoff(history, given))
   mirror = read_listing(options.listing.path())
   part = options.carries.map(file => Part(history, read_rules(file)))
   found = match part {
@@ -123,7 +145,7 @@ fn run(options: Options) -> u8 {
     none => diagnosis.diagnose(history, mirror)
   }
 
-  output = report.render(options.show, history, mirror, found, part)
+  output = report.render(options.show, history, mirror, found, part, up_to)
   io.write_stdout(output) catch e { fail Failure.write_failed("the output is incomplete: {e}") }
   exit_code(found.verdict)
 }

@@ -757,3 +757,139 @@ test "the example's rules account for its skipped run" with scenarios {
       """)
   })
 }
+
+const five_events = """
+  1 publish left 1.0 aa11
+  2 publish zip 1.0 cc33
+  3 publish left 1.1 aa12
+  4 withdraw zip 1.0
+  5 publish zip 1.1 cc34
+  """
+
+test "the repairs up to a serial leave out later releases" with scenarios {
+  with_files("{five_events}\n", "left 1.0 aa11\n", () => {
+    expect run_command("journal mirror --up-to {each("4", "04", "+4")} --show repairs")
+      == printed(0, "fetch left 1.1 aa12\nfetch zip 1.0 cc33 withdrawn")
+  })
+}
+
+test "a serial in a gap is in the heading as it was given" with scenarios {
+  journal = """
+    5 publish left 1.0 aa11
+    10 publish parser 2.0 bb20
+    15 publish zip 1.0 cc33
+    20 publish left 1.1 aa12
+    30 publish parser 2.1 bb21
+    40 publish zip 1.1 cc34
+    """
+  with_files("{journal}\n", "left 1.0 aa11\nleft 1.1 aa12\nzip 1.0 cc33\nzpi 1.0 ffff\n", () => {
+    expect run_command("journal mirror --up-to 25") == printed(1, """
+      BROKEN: delay can't explain 2 files.
+      Position: 20, which explains 3 of 4 entries.
+      Lag: 2 events (30-40), which alone leaves 2 files out of date.
+
+      Skipped runs of events:
+        10 (1 event, 1 plainly missed)
+          10 publish parser 2.0 bb20
+
+      Files that those left wrong:
+        parser 2.0 is missing: correct at 0-5
+
+      Foreign entries:
+        zpi 1.0 ffff: the journal never had this checksum
+
+      Repairs up to 25:
+        delete zpi 1.0
+        fetch parser 2.0 bb20
+      """)
+  })
+}
+
+test "a current mirror is taken back to the serial, and is still called current" with scenarios {
+  journal = """
+    1 publish left 1.0 aa11
+    2 publish parser 2.0 bb20
+    3 withdraw left 1.0
+    4 publish parser 2.0 bb99
+    5 publish zip 1.0 cc33
+    """
+  with_files("{journal}\n", "left 1.0 aa11 withdrawn\nparser 2.0 bb99\nzip 1.0 cc33\n", () => {
+    expect run_command("journal mirror --up-to 2") == printed(0, """
+      CURRENT: the mirror matches the registry.
+      Position: 5, which explains 3 of 3 entries.
+      Lag: none.
+
+      Repairs up to 2:
+        delete zip 1.0
+        restore left 1.0
+        fetch parser 2.0 bb20
+      """)
+  })
+}
+
+test "a mirror that's at the serial has no repairs, and all of its lag" with scenarios {
+  with_files("{five_events}\n", "left 1.0 aa11\nzip 1.0 cc33\n", () => {
+    expect run_command("journal mirror --up-to 2") == printed(0, """
+      BEHIND: the mirror is a faithful copy of a past state.
+      Position: 2, which explains 2 of 2 entries.
+      Lag: 3 events (3-5), which alone leaves 3 files out of date.
+      """)
+  })
+}
+
+test "repairs up to a serial are spelled out under the usual heading" with scenarios {
+  journal = "7 publish caf\u{e9} 1.0 dd44\n8 publish left 1.0 aa11\n"
+  with_files(journal, "caf\u{e9} 1.0 dd44\n", () => {
+    expect run_command("journal mirror --up-to 0") == printed(0, """
+      BEHIND: the mirror is a faithful copy of a past state.
+      Position: 7, which explains 1 of 1 entry.
+      Lag: 1 event (8), which alone leaves 1 file out of date.
+
+      Repairs with characters outside ASCII:
+        delete caf\\u\{e9} 1.0
+
+      Repairs up to 0:
+        delete caf\u{e9} 1.0
+      """)
+  })
+}
+
+test "with rules, the repairs aim at the part that was carried at the serial" with scenarios {
+  journal = """
+    1 publish left 1.0 aa11
+    2 publish zip 1.0 cc33
+    3 publish left 1.1 aa12
+    4 withdraw left 1.0
+    5 restore left 1.0
+    6 publish left 1.2 aa13
+    """
+  with_rules("{journal}\n", "left 1.0 aa11\n", "include left\ndrop-withdrawn\n", () => {
+    expect run_command("journal mirror --carries rules --up-to 4 --show repairs")
+      == printed(0, "delete left 1.0\nfetch left 1.1 aa12")
+  })
+}
+
+test "a later removal stops a fetch, and a later withdrawal doesn't" with scenarios {
+  journal = "{two_files}3 withdraw left 1.0\n4 remove-package left-pad\n"
+  with_rules(journal, "", "drop-withdrawn\n", () => {
+    expect run_command("journal mirror --up-to 2 --show repairs {each("", "--carries rules")}")
+      == printed(0, "fetch left 1.0 aa11")
+  })
+}
+
+test "a serial past the journal's end is refused, however large it is" with scenarios {
+  serial = each("6", "9223372036854775807", "9223372036854775808", "99999999999999999999999")
+  with_files("{five_events}\n", "left 1.0 aa11\n", () => {
+    expect run_command("journal mirror --up-to {serial} --show {each(report.View.all).name}")
+      == refused("--up-to {serial} is past the journal's end, so the journal may be stale")
+  })
+}
+
+test "a serial that's negative or isn't a number is refused" with scenarios {
+  value = each(" 3x", " -1", "=-1", "=", " +", " ++1", " 2.0", " 0x1", " 1_0", " \u{663}")
+  with_files("{five_events}\n", "left 1.0 aa11\n", () => {
+    outcome = run_command("journal mirror --up-to{value} --show {each(report.View.all).name}")
+    expect outcome.exit_code == 2 and outcome.stdout.is_empty()
+    expect outcome.stderr.contains("has to be a whole number, 0 or more")
+  })
+}

@@ -1,6 +1,7 @@
 // Puts the findings into words. Positions are shown as the serials that the operator knows.
 import ./carried { Part }
 import ./diagnosis { Cause, Diagnosis, Fault }
+import ./journal { Cutoff }
 import ./listing { Entry, FileId, Listing }
 import ./registry { Registry }
 import ./repairs { Repair, Target }
@@ -10,18 +11,22 @@ import ./spans { Span }
 
 pub type View = report | repairs | spans
 
-// `registry` is always the whole one, and `part` is none for a mirror that has no rules.
+// `registry` is always the whole one, and `part` is none for a mirror that has no rules. Only the
+// repairs heed `up_to`.
 pub fn render(
   view: View,
   registry: Registry,
   mirror: Listing,
   found: Diagnosis,
   part: Part? = none,
+  up_to: Cutoff? = none,
 ) -> Text {
   match view {
-    :report => full(registry, mirror, found, part)
-    :repairs =>
-      as_lines(repairs_to(registry.head(), registry, mirror, part).map(repair => "{repair}"))
+    :report => full(registry, mirror, found, part, up_to)
+    :repairs => {
+      plan = repairs_to(up_to?.position else registry.head(), registry, mirror, part)
+      as_lines(plan.map(repair => "{repair}"))
+    }
     :spans => as_lines(
       mirror.keys()
         .sorted()
@@ -37,13 +42,19 @@ fn repairs_to(position: Size, registry: Registry, mirror: Listing, part: Part?) 
   repairs.plan(Target { whole: registry, followed: followed(registry, part), position }, mirror)
 }
 
-fn full(registry: Registry, mirror: Listing, found: Diagnosis, part: Part?) -> Text {
-  plan = repairs_to(registry.head(), registry, mirror, part)
+fn full(
+  registry: Registry,
+  mirror: Listing,
+  found: Diagnosis,
+  part: Part?,
+  up_to: Cutoff?,
+) -> Text {
+  to_current = repairs_to(registry.head(), registry, mirror, part)
   skipped = skips.find(followed(registry, part), mirror, found.fit.position)
   var summary: List<Text> = [
     verdict_line(found),
     position_line(registry, mirror, found),
-    lag_line(registry, found, plan),
+    lag_line(registry, found, to_current),
   ]
 
   var unmatched = List<Text>(), outside = List<Text>()
@@ -51,6 +62,12 @@ fn full(registry: Registry, mirror: Listing, found: Diagnosis, part: Part?) -> T
     summary.push(carries_line(registry, carried_part))
     unmatched = carried_part.rules.unmatched(registry.events).map(filter => "{filter}")
     outside = outside_lines(carried_part.rules, found.faults)
+  }
+
+  (repairs_title, plan) = match up_to {
+    some(cutoff) =>
+      ("Repairs up to {cutoff.serial}", repairs_to(cutoff.position, registry, mirror, part))
+    none => ("Repairs", to_current)
   }
 
   repair_lines = plan.map(repair => "{repair}")
@@ -64,7 +81,7 @@ fn full(registry: Registry, mirror: Listing, found: Diagnosis, part: Part?) -> T
     + section("Foreign entries", foreign_lines(registry, found.faults))
     + section("Entries outside the rules", outside)
     + section("Repairs with characters outside ASCII", outside_ascii(repair_lines))
-    + section("Repairs", repair_lines)
+    + section(repairs_title, repair_lines)
 }
 
 // A character outside ASCII may be invisible or look like another, so its line can pass for one
