@@ -2,6 +2,7 @@
 // The model works on the text that goes in and comes out, and shares no code with the program.
 import ./carried { Part }
 import ./diagnosis
+import ./journal { cutoff_at }
 import ./registry
 import ./report
 import ./samples { events_of, listing_of, rules_of }
@@ -77,6 +78,7 @@ type World {
   states: List<State>,  // just the part that the mirror carries
   whole_states: List<State> = [Map()],
   rules: List<Rule> = [],
+  up_to: Int? = none,                      // the serial that the repairs aim at
   touching: Map<Text, List<Int>> = Map(),  // for each file, the positions of the events about it
 }
 
@@ -179,6 +181,10 @@ fn World.carrying(history: History, rules: RuleList) -> World {
   world
 }
 
+fn world_of(history: History, rules: RuleList?) -> World {
+  if rules is some(lines) { World.carrying(history, lines) } else { World(history) }
+}
+
 fn World.rules_text(self) -> Text { lines_of(@rules.map(rule => rule.line())) }
 
 fn World.head(self) -> Int { @actions.size }
@@ -192,19 +198,26 @@ fn World.journal(self) -> Text { @positions()[1..].map(at => "{@event(at)}\n").j
 
 fn as_listing(state: State) -> Text { state.map((file, entry) => "{file} {entry}\n").join("") }
 
-fn output_of(view: report.View, journal: Str, state: State, rules: Str) -> Text {
+fn output_of(
+  view: report.View,
+  journal: Str,
+  state: State,
+  rules: Str,
+  up_to: Int? = none,
+) -> Text {
   history = registry.replay(events_of(journal))
   mirror = listing_of(as_listing(state))
+  cutoff = up_to.map(serial => cutoff_at(history.events, serial) else panic("it's past the end"))
   if rules.is_empty() {
-    return report.render(view, history, mirror, diagnosis.diagnose(history, mirror))
+    return report.render(view, history, mirror, diagnosis.diagnose(history, mirror), up_to: cutoff)
   }
 
   part = Part(history, rules_of(rules))
-  report.render(view, history, mirror, diagnosis.diagnose_part(history, part, mirror), part)
+  report.render(view, history, mirror, diagnosis.diagnose_part(history, part, mirror), part, cutoff)
 }
 
 fn World.output(self, view: report.View, state: State) -> Text {
-  output_of(view, @journal(), state, @rules_text())
+  output_of(view, @journal(), state, @rules_text(), @up_to)
 }
 
 // A mirror that stopped somewhere, and was then changed in any way.
@@ -287,18 +300,39 @@ fn World.outside_line(self, mirror: State, file: Str) -> Text {
   "{file} {mirror[file]}: {reason}"
 }
 
+// The carried part of the listing after the serial that the repairs aim at.
+fn World.aim(self) -> State {
+  limit = @up_to else return @states[@head()]
+  @states[@serials[1..].count(serial => serial <= limit)]
+}
+
+// The registry has been without the file since it last listed it with this checksum.
+fn World.has_removed(self, file: Str, checksum: Str) -> Bool {
+  last = @whole_states.find_last_where(state => checksum_in(state, file) == checksum)
+  @whole_states[last else panic("it was never listed")..].any(state => not state.has(file))
+}
+
+// What was removed is never brought back, but a mirror that still has it may keep it.
+fn World.wanted(self, mirror: State) -> State {
+  var state = @aim()
+  state.retain(
+    (file, entry) => mirror.get(file) == entry or not @has_removed(file, entry.cut(' ').0)
+  )
+  state
+}
+
 fn World.repairs(self, mirror: State) -> List<Text> {
-  current = @states[@head()]
+  wanted = @wanted(mirror)
   var deletions = List<Text>(), others = List<Text>()
   for file in all_files() {
-    if mirror.get(file) == current.get(file) { continue }
-    if not current.has(file) {
+    if mirror.get(file) == wanted.get(file) { continue }
+    if not wanted.has(file) {
       deletions.push("delete {file}")
-    } else if checksum_in(mirror, file) != checksum_in(current, file) {
-      others.push("fetch {file} {current[file]}")
+    } else if checksum_in(mirror, file) != checksum_in(wanted, file) {
+      others.push("fetch {file} {wanted[file]}")
     } else {
       others.push(
-        "{if current[file].ends_with("withdrawn") { "withdraw" } else { "restore" }} {file}"
+        "{if wanted[file].ends_with("withdrawn") { "withdraw" } else { "restore" }} {file}"
       )
     }
   }
@@ -497,7 +531,7 @@ fn World.report(self, mirror: State) -> Text {
     ("Foreign entries", foreign.map(file => @foreign_line(mirror, file))),
     ("Entries outside the rules", outside.map(file => @outside_line(mirror, file))),
     ("Repairs with characters outside ASCII", outside_ascii.map(line => spelled_out(line))),
-    ("Repairs", @repairs(mirror)),
+    (if @up_to is some(serial) { "Repairs up to {serial}" } else { "Repairs" }, @repairs(mirror)),
   ] {
     if not lines.is_empty() {
       text.add("\n{title}:\n" + lines_of(lines.map(line => "  {line}")))
@@ -511,7 +545,7 @@ fn World.report(self, mirror: State) -> Text {
 pub data Case { journal: Text, listing: Text, rules: Text, report: Text }
 
 pub fn case_of(history: History, stop: u8, damage: [Step], rules: RuleList? = none) -> Case {
-  world = if rules is some(lines) { World.carrying(history, lines) } else { World(history) }
+  world = world_of(history, rules)
   mirror = world.damaged(stop, damage)
   Case {
     journal: world.journal(),
@@ -711,4 +745,63 @@ test "the skips are the same as if the events that concern no carried file weren
 
   expect skip_lines(world.output(:report, mirror))
     == skip_lines(output_of(:report, journal, mirror, world.rules_text()))
+}
+
+// Each event's serial and the number before it, which may be in a gap.
+fn World.cutoffs(self) -> List<Int> { @serials[1..].flat_map(serial => [serial - 1, serial]) }
+
+test "up to any serial, each view is the model's" (
+  history: History,
+  rules: RuleList?,
+  stop: u8,
+  damage: List<Step>,
+  choice: u8,
+) {
+  plain = world_of(history, rules)
+  if plain.head() == 0 { return }
+  world = World { ..plain, up_to: plain.cutoffs()[Int(choice) % plain.cutoffs().size] }
+  for mirror in [world.damaged(stop, damage), World(history).damaged(stop, damage)] {
+    expect world.output(:report, mirror) == world.report(mirror)
+    expect world.output(:repairs, mirror) == lines_of(world.repairs(mirror))
+    expect world.output(:spans, mirror) == plain.output(:spans, mirror)
+  }
+}
+
+test "a serial changes nothing but the repairs, and the last one only their heading" (
+  history: History,
+  rules: RuleList?,
+  stop: u8,
+  damage: List<Step>,
+) {
+  plain = world_of(history, rules)
+  mirror = plain.damaged(stop, damage)
+  usual = plain.output(:report, mirror)
+  for serial in plain.cutoffs() {
+    text = World { ..plain, up_to: serial }.output(:report, mirror)
+    expect text.cut_text("\nRepairs").0 == usual.cut_text("\nRepairs").0
+    if serial == plain.serials.last() {
+      expect text == usual.replace("\nRepairs:", "\nRepairs up to {serial}:")
+    }
+  }
+}
+
+test "the printed repairs leave only what was listed at the serial, and restore nothing removed" (
+  history: History,
+  rules: RuleList?,
+  stop: u8,
+  damage: List<Step>,
+) {
+  plain = world_of(history, rules)
+  current = plain.whole_states[plain.head()]
+  for serial in plain.cutoffs() {
+    world = World { ..plain, up_to: serial }
+    before = world.damaged(stop, damage)
+    var mirror = copy before
+    for line in world.output(:repairs, before).lines() {
+      expect apply(edit mirror, line)
+      expect mirror.all((file, entry) => before.get(file) == entry or current.has(file))
+    }
+
+    expect mirror.all((file, entry) => world.aim().get(file) == entry)
+  }
 }
