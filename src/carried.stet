@@ -95,3 +95,22 @@ pub proof fn repairs_give_the_part(whole: Registry, part: Part, mirror: Listing)
     journal.removed_is_absent(events, id)
   }
 }
+
+pub proof fn repairs_give_a_past_part(
+  whole: Registry,
+  part: Part,
+  mirror: Listing,
+  position: Size,
+) {
+  spec events = whole.events
+  spec target = Target { whole, followed: part.registry, position }
+
+  require part.is_part_of(whole) and position <= events.size
+
+  // Applying the list gives the carried part at the position, but brings back nothing removed.
+  claim every id: FileId {
+    listed = carried_at(events, part.rules, position, id)
+    repaired(mirror, repairs.plan(target, mirror), id)
+      == if mirror.get(id) == listed { listed } else { repairs.unless_removed(events, id, listed) }
+  }
+}

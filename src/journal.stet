@@ -35,6 +35,17 @@ pub data Cutoff { serial: Int, position: Size }
 
 // None if the serial is past the journal's end. One in a gap stands for the last event before it.
 pub fn cutoff_at(events: [Event], serial: Int) -> Cutoff? {
+  claim (result is not none) == (events.last() is some(newest) and serial <= newest.serial)
+  claim if result is some(cutoff) {
+    cutoff.serial == serial
+      and cutoff.position <= events.size
+      and (cutoff.position == 0 or events[cutoff.position - 1].serial <= serial)
+      and every index in cutoff.position..events.size { events[index].serial > serial }
+  }
+
+  // The last serial stands for the position that the repairs aim at by default.
+  claim if events.last()?.serial == serial { result?.position == events.size }
+
   if serial > (try events.last()).serial { return none }
   last = events.find_last_where(event => event.serial <= serial)
   Cutoff { serial, position: if last is some(index) { index + 1 } else { 0 } }
@@ -73,6 +84,49 @@ pub spec fn copy_stays_removed(events: [Event], id: FileId, checksum: Text) -> B
   any index in 0..events.size {
     removes(events[index], id)
       and every later in index + 1..events.size { events[later].action != :publish(id, checksum) }
+  }
+}
+
+// The file had this checksum at `since`, and has been listed from then until `until`.
+pub spec fn is_kept(events: [Event], id: FileId, checksum: Text, since: Int, until: Int) -> Bool {
+  entry_at(events, since, id)?.checksum == checksum
+    and every at in since..=until { entry_at(events, at, id) is not none }
+}
+
+pub proof fn kept_was_not_removed(events: [Event], id: FileId, checksum: Text, since: Int) {
+  claim if is_kept(events, id, checksum, since, events.size) {
+    not copy_stays_removed(events, id, checksum)
+  }
+}
+
+pub proof fn listed_is_kept_or_removed(
+  events: [Event],
+  id: FileId,
+  checksum: Text,
+  position: Int,
+  until: Int,
+) {
+  require 0 <= position <= until <= events.size
+  require entry_at(events, position, id)?.checksum == checksum
+
+  claim copy_stays_removed(events[..until], id, checksum)
+    or any since in 0..=until { is_kept(events, id, checksum, since, until) }
+
+  if entry_at(events, until, id)?.checksum == checksum {
+    prove is_kept(events, id, checksum, until, until)
+  } else if removes(events[until - 1], id) {
+    prove copy_stays_removed(events[..until], id, checksum)
+  } else {
+    listed_is_kept_or_removed(events, id, checksum, position, until - 1)
+    prove if copy_stays_removed(events[..until - 1], id, checksum) {
+      copy_stays_removed(events[..until], id, checksum)
+    }
+
+    prove every since in 0..until {
+      if is_kept(events, id, checksum, since, until - 1) {
+        is_kept(events, id, checksum, since, until)
+      }
+    }
   }
 }
 

@@ -164,6 +164,9 @@ pub fn Registry.past_entry(self, position: Size, id: FileId) -> Entry? {
 // Whether a mirror may be told to fetch the file with this checksum. One that a later publication
 // replaced may be, but not one that was removed.
 pub fn Registry.may_fetch(self, id: FileId, checksum: Text) -> Bool {
+  claim result
+    == any since in 0..=@events.size { journal.is_kept(@events, id, checksum, since, @events.size) }
+
   @timelines.get(id) is some(timeline) and not timeline.has_lost(checksum)
 }
 

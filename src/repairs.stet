@@ -11,6 +11,14 @@ pub data Repair { id: FileId, step: Step }
 // Only `whole` says what was removed, since a part's journal may give a withdrawal as a removal.
 pub data Target { whole: read Registry, followed: read Registry, position: Size }
 
+// At the position, `followed` lists nothing that `whole` doesn't.
+pub spec fn Target.is_within_whole(self) -> Bool {
+  @followed.events.size == @whole.events.size and every id: FileId {
+    listed = entry_at(@followed.events, @position, id)
+    listed is none or listed == entry_at(@whole.events, @position, id)
+  }
+}
+
 pub Repair is Shown {
   fn text(self) -> Text {
     match @step {
@@ -44,17 +52,36 @@ fn step_between(held: Entry?, after: Entry?) -> Step {
   }
 }
 
+pub spec fn unless_removed(events: [Event], id: FileId, entry: Entry?) -> Entry? {
+  if copy_stays_removed(events, id, (try entry).checksum) { none } else { entry }
+}
+
 // What the repairs leave a mirror with for a file. That's what was listed at the position, unless
 // getting there would bring back what the registry has removed since.
 spec fn goal(target: Target, mirror: Listing, id: FileId) -> Entry? {
-  listed = try entry_at(target.followed.events, target.position, id)
-  is_removed = copy_stays_removed(target.whole.events, id, listed.checksum)
-  if is_removed and mirror.get(id) != listed { none } else { listed }
+  listed = entry_at(target.followed.events, target.position, id)
+  if mirror.get(id) == listed { listed } else { unless_removed(target.whole.events, id, listed) }
 }
 
 // What takes the place of a mirror's wrong or missing entry.
 fn replacement(target: Target, id: FileId) -> Entry? {
+  spec events = target.whole.events
+
+  proved require target.is_within_whole()
+  claim result == unless_removed(events, id, entry_at(target.followed.events, target.position, id))
+
   listed = try target.followed.past_entry(target.position, id)
+
+  proof journal.listed_is_kept_or_removed(events, id, listed.checksum, target.position, events.size)
+  proof journal.kept_was_not_removed(events, id, listed.checksum, target.position)
+  prove every since in 0..=events.size {
+    if journal.is_kept(events, id, listed.checksum, since, events.size) {
+      not copy_stays_removed(events, id, listed.checksum)
+    }
+  } by {
+    journal.kept_was_not_removed(events, id, listed.checksum, since)
+  }
+
   is_current = target.position == target.whole.head()
   if is_current or target.whole.may_fetch(id, listed.checksum) { listed } else { none }
 }
@@ -65,6 +92,7 @@ spec fn differs(target: Target, mirror: Listing, id: FileId) -> Bool {
 
 // Deletions come first, since a file that shouldn't be served does the most harm.
 fn files_that_differ(target: Target, mirror: Listing) -> List<FileId> {
+  proved require target.is_within_whole()
   claim every id: FileId { result.has(id) == differs(target, mirror, id) }
   claim result.all_distinct(id => id)
 
@@ -94,7 +122,16 @@ fn files_that_differ(target: Target, mirror: Listing) -> List<FileId> {
 pub fn plan(target: Target, mirror: Listing) -> List<Repair> {
   spec events = target.followed.events
 
+  require target.position <= target.followed.head()
+  proved require target.is_within_whole()
+
   claim every id: FileId { repaired(mirror, result, id) == goal(target, mirror, id) }
+
+  // The mirror is left with nothing that the registry didn't list at the position.
+  claim every id: FileId {
+    after = repaired(mirror, result, id)
+    after is none or after == entry_at(target.whole.events, target.position, id)
+  }
 
   // At the journal's end, applying the list gives exactly the current listing.
   claim if target.position == events.size {
@@ -117,6 +154,16 @@ pub fn plan(target: Target, mirror: Listing) -> List<Repair> {
   // So it is with any other that the mirror shouldn't have, such as one that isn't carried.
   claim every repair in result {
     (repair.step is :delete) == (goal(target, mirror, repair.id) is none)
+  }
+
+  prove every id: FileId {
+    if entry_at(target.whole.events, events.size, id) is some(entry) {
+      not copy_stays_removed(target.whole.events, id, entry.checksum)
+    }
+  } by {
+    if entry_at(target.whole.events, events.size, id) is some(listed) {
+      journal.kept_was_not_removed(target.whole.events, id, listed.checksum, events.size)
+    }
   }
 
   var repairs = List<Repair>()

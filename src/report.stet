@@ -21,6 +21,8 @@ pub fn render(
   part: Part? = none,
   up_to: Cutoff? = none,
 ) -> Text {
+  proved require if part is some(carried_part) { carried_part.is_part_of(registry) }
+
   match view {
     :report => full(registry, mirror, found, part, up_to)
     :repairs => {
@@ -39,6 +41,8 @@ pub fn render(
 fn followed(registry: Registry, part: Part?) -> read Registry { part?.registry else registry }
 
 fn repairs_to(position: Size, registry: Registry, mirror: Listing, part: Part?) -> List<Repair> {
+  proved require if part is some(carried_part) { carried_part.is_part_of(registry) }
+
   repairs.plan(Target { whole: registry, followed: followed(registry, part), position }, mirror)
 }
 
@@ -49,6 +53,8 @@ fn full(
   part: Part?,
   up_to: Cutoff?,
 ) -> Text {
+  proved require if part is some(carried_part) { carried_part.is_part_of(registry) }
+
   to_current = repairs_to(registry.head(), registry, mirror, part)
   skipped = skips.find(followed(registry, part), mirror, found.fit.position)
   var summary: List<Text> = [
