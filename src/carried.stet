@@ -88,12 +88,6 @@ pub proof fn repairs_give_the_part(whole: Registry, part: Part, mirror: Listing)
   claim every repair in repairs.plan(target, mirror) {
     if stays_removed(events, repair.id) { repair.step is :delete }
   }
-
-  prove every id: FileId {
-    if stays_removed(events, id) { entry_at(events, events.size, id) is none }
-  } by {
-    journal.removed_is_absent(events, id)
-  }
 }
 
 pub proof fn repairs_give_a_past_part(

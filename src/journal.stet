@@ -112,21 +112,9 @@ pub proof fn listed_is_kept_or_removed(
   claim copy_stays_removed(events[..until], id, checksum)
     or any since in 0..=until { is_kept(events, id, checksum, since, until) }
 
-  if entry_at(events, until, id)?.checksum == checksum {
-    prove is_kept(events, id, checksum, until, until)
-  } else if removes(events[until - 1], id) {
-    prove copy_stays_removed(events[..until], id, checksum)
-  } else {
+  // Unless the last event settles it, it's as it was before that event.
+  if entry_at(events, until, id)?.checksum != checksum and not removes(events[until - 1], id) {
     listed_is_kept_or_removed(events, id, checksum, position, until - 1)
-    prove if copy_stays_removed(events[..until - 1], id, checksum) {
-      copy_stays_removed(events[..until], id, checksum)
-    }
-
-    prove every since in 0..until {
-      if is_kept(events, id, checksum, since, until - 1) {
-        is_kept(events, id, checksum, since, until)
-      }
-    }
   }
 }
 

@@ -73,7 +73,6 @@ fn replacement(target: Target, id: FileId) -> Entry? {
   listed = try target.followed.past_entry(target.position, id)
 
   proof journal.listed_is_kept_or_removed(events, id, listed.checksum, target.position, events.size)
-  proof journal.kept_was_not_removed(events, id, listed.checksum, target.position)
   prove every since in 0..=events.size {
     if journal.is_kept(events, id, listed.checksum, since, events.size) {
       not copy_stays_removed(events, id, listed.checksum)

@@ -76,7 +76,6 @@ pub fn Timeline.has_lost(self, checksum: Str) -> Bool {
       }
     }
 
-    prove entry_in(@changes, change.position) == change.entry
     prove every at: Int {
       if at >= change.position
           and (index + 1 == @changes.size or at < @changes[index + 1].position) {
