@@ -15,6 +15,10 @@ expect_line() {
   grep -qxF -- "$1" out || { echo "expected '$1', but got: $(head out)"; exit 1; }
 }
 
+expect_count() {
+  [ "$(grep -c -- "$2" out)" = "$1" ] || { echo "expected $1 lines that match '$2'"; exit 1; }
+}
+
 # Half a million files. The mirror skipped ten, has one bad checksum and is 1,000 events behind.
 awk 'BEGIN {
   for (i = 1; i <= 500000; i++) {
@@ -27,6 +31,13 @@ check 1
 expect_line "BROKEN: delay can't explain 11 files."
 expect_line 'Lag: 1,000 events (499001-500000), which alone leaves 1,000 files out of date.'
 expect_line '  5000-5009 (10 events, 10 plainly missed)'
+
+# Taken halfway back, it has 249,000 files to delete, and the same eleven to fetch.
+check 1 --up-to 250000
+expect_line 'Lag: 1,000 events (499001-500000), which alone leaves 1,000 files out of date.'
+expect_line 'Repairs up to 250000:'
+expect_count 249000 '^  delete '
+expect_count 11 '^  fetch '
 
 # Applies the repair list with other tools, and checks the mirror again.
 "$PROGRAM" journal mirror --show repairs > repairs || [ $? = 1 ]
@@ -79,6 +90,12 @@ echo drop-withdrawn > rules
 check 0 --carries rules
 expect_line 'CURRENT: the mirror matches the registry.'
 expect_line "Carries: 1 of the registry's 1 file."
+
+# At serial 4 both files were listed. One has only been withdrawn since, and the other was removed.
+: > mirror
+check 0 --carries rules --up-to 4 --show repairs
+expect_line 'fetch flap 1 aa'
+expect_count 1 .
 
 # The mirror kept all of those files, so each one shows that every later removal was missed.
 awk '$2 == "publish" { print $3, $4, $5 }' journal > mirror
