@@ -116,6 +116,34 @@ double the time, and add up to 1 GB. A rule with `*` in its package is tried on 
 thousands of those are slow. So are thousands for one large package whose FILE patterns all share their
 start, their end and their longest piece between stars.
 
+## A mirror that holds releases back
+`--up-to SERIAL` aims the repairs at the registry's listing as it stood after that serial, or with
+`--carries` at its carried part. A mirror that has got further is taken back: later files are deleted,
+and marks and checksums return to what they were.
+
+    $ tmp/main example/journal.txt example/mirror.txt --up-to 108 --show repairs
+    delete lef-pad 1.0
+    delete parser 2.2
+    delete zip 3.0
+    fetch parser 2.1 c2c1
+
+In the report, those are headed `Repairs up to 108:`. All the rest, including the verdict, the lag and
+the exit code, is still about the whole journal.
+
+SERIAL is a whole number, 0 or more. If no event has it, it means the last event before it, or the start.
+One above the journal's last is refused, since the journal may be stale.
+
+**A file that the registry removed after SERIAL is never brought back,** unless it was published again
+with the same checksum. It isn't fetched, and a copy with the wrong checksum or mark is deleted. Here
+lef-pad 1.0 was listed at 103, and removed at 104:
+
+    $ tmp/main example/journal.txt - --up-to 103 --show repairs < /dev/null
+    fetch left-pad 1.0 a1a0
+    fetch parser 2.0 c2c0
+
+But a mirror that still has such a file, just as it was at SERIAL, keeps it. So `--up-to` holds removals
+back too. The repairs without it show them.
+
 ## Reading the report
 - **The position** is the serial after which the most of the mirror's entries were correct, or 0 for
   the start. A tie goes to the one at which the mirror lacks the fewest files, and then to the latest.
@@ -173,9 +201,9 @@ each position, and the rest takes that on trust.
   events in order, and passes over a withdrawal or restoration of a file that it lacks. One that loses,
   changes or fetches a file by itself can look as if it missed an event. That missed events are found
   at all is only tested.
-- Applying the repair list gives exactly the registry's current listing. It names no file twice, and
-  none that was already right. If a file or its package was removed, and the file wasn't published
-  again, the only repair for it is `delete`.
+- Without `--up-to`, applying the repair list gives exactly the registry's current listing. It names no
+  file twice, and none that was already right. If a file or its package was removed, and the file wasn't
+  published again, the only repair for it is `delete`.
 - A repair that's spelled out is in ASCII alone. That the right ones are, with the right code points,
   is only tested.
 
@@ -193,8 +221,19 @@ verdict, position, missed events and repairs is then about that journal. These a
 - The flagged files are exactly those that differ from the carried part at the position. One is called
   foreign just if the registry never listed its entry, so an unknown checksum always is, whatever the
   rules say. It's called outside the rules just if its entry was listed and isn't carried.
-- Applying the repair list gives exactly the carried part of the current listing, and the only repair
-  for a file that stays removed is `delete`.
+- Without `--up-to`, applying the repair list gives exactly the carried part of the current listing, and
+  the only repair for a file that stays removed is `delete`.
+
+With `--up-to`, whether or not there are rules:
+
+- A serial stands for the last event that isn't after it, or the start. It's past the journal's end just
+  if it's above the last one. The last one stands for the journal's end, where the repairs give exactly
+  the current listing, or its carried part.
+- Once the repairs are applied, every entry that the mirror has is one that the registry listed at SERIAL.
+- It has all of those that it carries, and no others, except any that it didn't already have and that
+  were removed, and not published with that checksum again.
+- The list names no file twice, and none that was already as at SERIAL. The only repair for a file that
+  stays removed is still `delete`.
 
 The runtime enforces that only the two operands and RULES are read, by the limits in package.stet.
 
@@ -212,10 +251,12 @@ The runtime enforces that only the two operands and RULES are read, by the limit
 - With `--carries`: that a good rule is never refused, the rules' line numbers, the counts of files, and
   which reason is given for an entry outside the rules. Also that each view is given the right one of the
   two journals, and that an event which concerns no carried file plays no part in the skips.
+- With `--up-to`: reading SERIAL and passing it on to the repairs, that it changes nothing else, and that
+  the last serial prints the same repairs as no option does.
 - That the program doesn't crash. Indexes and sums that aren't proved safe are checked as it runs.
 
 src/model.tests compares all three views with a slow model, on generated journals with gaps in their
-serials, with and without rules. Its mirrors are damaged at random, or skip any choice of events and stop
-anywhere. src/pattern.tests tries every short pattern on every short name.
+serials, with and without rules and `--up-to`. Its mirrors are damaged at random, or skip any choice of
+events and stop anywhere. src/pattern.tests tries every short pattern on every short name.
 src/report.tests draws names of any characters, and reads back the repairs that are spelled out.
 test/large.sh runs the built program on half a million events, and on up to 50,000 rules.
