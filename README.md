@@ -174,9 +174,10 @@ back too. The repairs without it show them.
   the repairs themselves, which keep the exact spelling, as every other line and view does.
 
 ## What's proved
-These hold whenever the program finishes. They're about each line that's read and about the findings,
-and stop short of the printed text. `entry_at` in src/journal.stet defines what the registry listed at
-each position, and the rest takes that on trust.
+These hold whenever the program finishes. They're about each step by itself: reading a line, judging
+the mirror and planning the repairs. Handing each step the right journal and position, and printing its
+answer, are only tested. Two definitions are taken on trust: what the registry listed at each position
+(`entry_at` in src/journal.stet), and what a repair does to a mirror (`repaired` in src/repairs.stet).
 
 - No view is made if the bytes that were read from any input end in the middle of a line, if the
   journal has no events, or if RULES has no rules.
@@ -193,22 +194,23 @@ each position, and the rest takes that on trust.
 - No position explains more entries than the one that's chosen, and its count is right. Ties are broken
   as described above, and the earliest position that's given is the first that fits as well.
 - The flagged files are exactly those that are wrong at that position. Each is flagged once, with its
-  own entry and spans, and is rightly classed as foreign, ahead, or correct only before the position
-  and perhaps again after it. The report lists that last kind as left wrong by a skip.
-- An event that's called plainly missed is about a file that no mirror which applied it could list as
-  this one does, whatever else it skipped and however far it got. The mirror also has an entry that it
-  couldn't without a later event, and neither file is foreign. That supposes a mirror that applies
-  events in order, and passes over a withdrawal or restoration of a file that it lacks. One that loses,
-  changes or fetches a file by itself can look as if it missed an event. That missed events are found
-  at all is only tested.
+  own entry and spans. It's foreign if it was never correct, left wrong by a skip if it was correct
+  before the position, and otherwise ahead.
+- An event is called plainly missed only if one file shows that the mirror didn't apply it, and one
+  shows that the mirror applied a later event. Neither file is foreign. That missed events are found at
+  all is only tested.
+- That rule supposes a mirror that applies events in order, may skip any, and passes over a withdrawal
+  or restoration of a file that it lacks. One that loses, changes or fetches a file by itself can look
+  as if it missed an event.
 - Without `--up-to`, applying the repair list gives exactly the registry's current listing. It names no
   file twice, and none that was already right. If a file or its package was removed, and the file wasn't
   published again, the only repair for it is `delete`.
 - A repair that's spelled out is in ASCII alone. That the right ones are, with the right code points,
   is only tested.
 
-With `--carries`, the mirror is judged against a journal of the carried part. What's said above of the
-verdict, position, missed events and repairs is then about that journal. These are proved too:
+With `--carries`, the mirror is judged against a journal of the carried part. The rules above on the
+verdict, the choice of position, missed events and repairs are then about that journal. These are proved
+too:
 
 - A line of RULES that isn't blank is refused, or adds just the rule that it spells.
 - A name matches a pattern just if it's the pattern's text with any bytes in place of each `*`.
@@ -226,14 +228,16 @@ verdict, position, missed events and repairs is then about that journal. These a
 
 With `--up-to`, whether or not there are rules:
 
-- A serial stands for the last event that isn't after it, or the start. It's past the journal's end just
-  if it's above the last one. The last one stands for the journal's end, where the repairs give exactly
-  the current listing, or its carried part.
+- SERIAL stands for the last event that isn't after it, or the start. It's past the journal's end just
+  if it's above the last serial.
+- With the last serial, the repairs give exactly the current listing, or its carried part.
 - Once the repairs are applied, every entry that the mirror has is one that the registry listed at SERIAL.
-- It has all of those that it carries, and no others, except any that it didn't already have and that
-  were removed, and not published with that checksum again.
-- The list names no file twice, and none that was already as at SERIAL. The only repair for a file that
-  stays removed is still `delete`.
+- The mirror then has exactly that listing, or its carried part, with one exception. A file is left out
+  if it was removed after SERIAL and not published again with the same checksum, unless the mirror
+  already has it with the checksum and mark that it had at SERIAL.
+- The list names no file twice, and none that was already as at SERIAL.
+- A file that stays removed is never fetched, withdrawn or restored. It isn't always deleted: a copy
+  that's just as it was at SERIAL stays on the mirror.
 
 The runtime enforces that only the two operands and RULES are read, by the limits in package.stet.
 
@@ -248,9 +252,10 @@ The runtime enforces that only the two operands and RULES are read, by the limit
   is taken to be the journal's end. There the gap gives at most one run, inside it.
 - The lag's counts, the reason given for a foreign entry, the order of lines, and that a wrong mark is
   mended without a fetch.
-- With `--carries`: that a good rule is never refused, the rules' line numbers, the counts of files, and
-  which reason is given for an entry outside the rules. Also that each view is given the right one of the
-  two journals, and that an event which concerns no carried file plays no part in the skips.
+- With `--carries`: that a good rule is never refused, the rules' line numbers, and the counts of files
+  and of entries explained. Also a flagged file's entry and spans, whether it's ahead or left wrong by a
+  skip, and which reason is given if it's outside the rules. And that an event which concerns no carried
+  file plays no part in the skips.
 - With `--up-to`: reading SERIAL and passing it on to the repairs, that it changes nothing else, and that
   the last serial prints the same repairs as no option does.
 - That the program doesn't crash. Indexes and sums that aren't proved safe are checked as it runs.
