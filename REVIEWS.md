@@ -45,3 +45,48 @@ None of these breaks a written rule, but each could hurt a user. In the inputs, 
 
 The slow rules that README.md names were timed too, on the same two million events. 2,000 rules with
 `*` in the package took 27 s, and 10,000 for one package that share their longest piece took 33 s.
+
+## 2027-01-08, second review, of 0eca541
+**No bug found.** The code is the same as above, so this looks where that review didn't.
+
+### What was tried
+All of it ran on the built program.
+
+- The sections on skips, on 40,000 random journals of up to 70 events, half of them with rules. A model
+  written for this review worked out all that a mirror could hold for each file. The plainly missed events
+  were exactly the model's, no run took in every source of an entry, and all printed spans were right.
+  Each file left wrong had a missed or doubtful event, and the reverse. Mixing in events about a
+  package that isn't carried changed no skip and no repair.
+- Reading: a pipe that stalls for 35 s, a named pipe whose writer comes late, a non-blocking one, and
+  TERM, INT and HUP in mid-read, none of which gave a verdict on part of an input. Also 22 odd paths for
+  each input, options in any place, folders, UTF-16, gzip, stray CRs and NULs, and inputs joined by `cat`.
+- Size: eight million events (32 s, 6 GB), a million separate skips (8 s), files that are published again
+  20,000 times after the SERIAL of `--up-to`, and a bad checksum at the end of a 4.6 GB listing.
+
+### For the owner to decide
+None of these breaks a written rule. The numbers go on from above, and `/` ends a line.
+
+9. **An incomplete journal brings a removed package back.** Take `1 publish p 1 aa / 2 publish bad 1 bb /
+   3 remove-package bad` and the good mirror `p 1 aa`. If the export stops after line 2, the repair is
+   `fetch bad 1 bb`, with exit code 0. A removal that's lost from the middle also gives that fetch, and so
+   does a misspelled `remove-package Bad`. README.md warns only that such a journal can delete good files.
+10. **One odd event stops every check, for good.** `1 publish p 1 aa / 2 remove p 1 / 3 withdraw p 1` is
+    refused with exit code 2. So is a journal in which someone published a name with U+200F in it, even if
+    that package was removed and isn't carried. The operator has to edit each export from then on.
+11. **A mirror can hide its foreign files behind one bad line.** With `1 publish p 1 aa / 2 publish q 1 bb`,
+    the listing `p 1 aa / p 1 ff / q 1 ee` gets only an error about line 2, and exit code 2. Neither unknown
+    checksum is flagged, and a script that alerts on exit code 1 stays quiet.
+12. **A listing that's taken during a sync makes a healthy mirror BROKEN.** With `1 publish a 1 aa /
+    2 publish a 2 bb / 3 publish z 1 cc`, list package `a` at serial 1 and `z` at 3, which gives
+    `a 1 aa / z 1 cc`. Event 2 is called plainly missed. README.md doesn't say that the listing has to be of
+    one moment.
+13. **A skipped removal can put the blame on the good file.** Take `1 publish bad 1 aa / 2 publish bad 2 bb /
+    3 remove-package bad / 4 publish ok 1 cc`, and a mirror with all three files. The one file that "delay
+    can't explain" is `ok 1`, and the two removed files count as lag. Event 3 is listed as plainly missed,
+    and the repairs are right.
+14. **A one-word comment after a rule becomes its FILE pattern.** `include p #ours` carries none of `p`, so
+    the repairs delete it all. As in point 5, only the report warns, under "Rules that match nothing".
+
+Thirty rules such as `exclude big *ww*`, each with a middle of another length, took 47 s on a package of
+two million files. The same rules with `*` for the package took 12 s. README.md expects only thousands of
+rules to be slow, but a real package is unlikely to be that large.
