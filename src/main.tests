@@ -893,3 +893,31 @@ test "a serial that's negative or isn't a number is refused" with scenarios {
     expect outcome.stderr.contains("has to be a whole number, 0 or more")
   })
 }
+
+fn expect_given_twice(option: Str, outcome: CommandResult) {
+  expect outcome.exit_code == 2 and outcome.stdout.is_empty()
+  expect outcome.stderr.starts_with("mirrorcheck: {option} was given twice")
+}
+
+test "a second file of rules doesn't have the first one's packages deleted" with scenarios {
+  journal = "1 publish left 1.0 aa11\n2 publish requests 1.0 bb22\n"
+  with_files(journal, "left 1.0 aa11\nrequests 1.0 bb22\n", () => {
+    scenarios.write_file("first", "include left\n")
+    scenarios.write_file("second", "include requests\n")
+    expect_given_twice("--carries", run_command("journal mirror --carries first --carries second"))
+  })
+}
+
+test "an option that's given twice is refused, in any place and with any value" with scenarios {
+  (option, first, other, between) = each(
+    ("--carries", "rules", "missing", "--up-to 1"),
+    ("--up-to", "1", "2", "--show repairs"),
+    ("--show", "report", "spans", "--carries rules"),
+  )
+  once = "{option} {first} {between}"
+  again = "{option}{each(" ", "=")}{each(first, other)}"
+  with_rules(two_files, "left 1.0 aa11\n", "include left\n", () => {
+    command = each("journal mirror {once} {again}", "{once} journal {again} mirror")
+    expect_given_twice(option, run_command(command))
+  })
+}
