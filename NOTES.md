@@ -37,6 +37,7 @@ restoration as a publication of the checksum that the registry then had.
 16. With the journal's last serial, the repairs are just those given without `--up-to`.
 17. A SERIAL that's accepted changes nothing but the repairs.
 18. A SERIAL that's above the journal's last, negative or not a number never gets a view.
+19. Nor does an option that's given twice, even with the same value.
 
 ## Other rules
 - An input with no final newline is called cut off, with its last line's number, whatever else is wrong

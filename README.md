@@ -30,7 +30,8 @@ Build it with `stet build`, and run it:
       fetch zip 3.0 d3d0
 
 `--show repairs` prints the repair list alone, and `--show spans` the positions at which each of the
-mirror's entries was correct. The listing may be `-`, for standard input.
+mirror's entries was correct. The listing may be `-`, for standard input. An option that's given twice
+is refused, even with the same value.
 
 It exits with 0 if the mirror is current or merely behind, 1 if it's broken, 2 for bad input or
 arguments, and 3 if its output was lost. Two million events and as many entries take 5 to 15 seconds

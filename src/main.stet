@@ -151,7 +151,7 @@ fn run(options: Options) -> u8 {
 }
 
 fn main() -> u8 {
-  options = cli.read<Options>("mirrorcheck") catch e { return cli.report(e) }
+  options = cli.read<Options>("mirrorcheck", reject_repeats: true) catch e { return cli.report(e) }
   run(options) catch failure {
     (code, message) = match failure {
       :bad_input(message) => (u8(2), message)
