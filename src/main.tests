@@ -921,3 +921,112 @@ test "an option that's given twice is refused, in any place and with any value" 
     expect_given_twice(option, run_command(command))
   })
 }
+
+test "a removed package that the mirror keeps is named, though it has no repair" with scenarios {
+  journal = "1 publish bad 1 aa\n2 publish ok 1 bb\n3 remove-package bad\n"
+  with_files(journal, "bad 1 aa\nok 1 bb\n", () => {
+    expect run_command("journal mirror --up-to 2") == printed(0, """
+      BEHIND: the mirror is a faithful copy of a past state.
+      Position: 2, which explains 2 of 2 entries.
+      Lag: 1 event (3), which alone leaves 1 file out of date.
+
+      Removed, replaced or withdrawn since 2:
+        bad 1 aa: removed, but the mirror keeps it
+      """)
+  })
+}
+
+test "a later replacement or withdrawal is named, and a restoration isn't" with scenarios {
+  journal = """
+    1 publish caf\u{e9} 1.0 bad0
+    2 publish left 1.0 aa10
+    3 publish left 1.1 aa11
+    4 publish zip 1.0 cc10
+    5 withdraw zip 1.0
+    10 publish caf\u{e9} 1.0 dd44
+    11 withdraw caf\u{e9} 1.0
+    12 withdraw left 1.0
+    13 restore left 1.0
+    14 withdraw left 1.1
+    15 restore zip 1.0
+    """
+  mirror = "caf\u{e9} 1.0 dd44 withdrawn\nleft 1.0 aa10\nleft 1.1 aa11 withdrawn\nzip 1.0 cc10\n"
+  with_files("{journal}\n", mirror, () => {
+    expect run_command("journal mirror --up-to 07") == printed(0, """
+      CURRENT: the mirror matches the registry.
+      Position: 15, which explains 4 of 4 entries.
+      Lag: none.
+
+      Removed, replaced or withdrawn since 7:
+        caf\u{e9} 1.0 bad0: replaced by dd44
+        left 1.1 aa11: now withdrawn
+
+      Repairs with characters outside ASCII:
+        fetch caf\\u\{e9} 1.0 bad0
+
+      Repairs up to 7:
+        fetch caf\u{e9} 1.0 bad0
+        restore left 1.1
+        withdraw zip 1.0
+      """)
+  })
+}
+
+test "a removed file that the repairs leave out is named, even if its name is back" with scenarios {
+  journal = """
+    1 publish p 1 aa
+    2 publish p 2 cc
+    3 publish p 3 dd
+    4 publish p 4 ee
+    5 withdraw p 4
+    6 remove-package p
+    7 publish p 1 bb
+    8 publish p 2 cc
+    9 publish p 3 dd
+    10 publish p 3 ff
+    """
+  with_files("{journal}\n", "p 1 bb\np 2 cc\np 3 ff\n", () => {
+    expect run_command("journal mirror --up-to 5") == printed(0, """
+      CURRENT: the mirror matches the registry.
+      Position: 10, which explains 3 of 3 entries.
+      Lag: none.
+
+      Removed, replaced or withdrawn since 5:
+        p 1 aa: removed, so the repairs leave it out
+        p 3 dd: replaced by ff
+        p 4 ee withdrawn: removed, so the repairs leave it out
+
+      Repairs up to 5:
+        delete p 1
+        fetch p 3 dd
+      """)
+  })
+}
+
+test "only what was carried is named, and a dropped file isn't called removed" with scenarios {
+  journal = """
+    1 publish left 1.0 aa10
+    2 publish zip 1.0 cc10
+    3 publish left 1.1 aa11
+    4 publish left 1.2 aa12
+    5 withdraw left 1.2
+    6 remove-package zip
+    7 withdraw left 1.1
+    8 remove left 1.2
+    """
+  mirror = "left 1.0 aa10\nleft 1.1 aa11\nleft 1.2 aa12\n"
+  with_rules("{journal}\n", mirror, "include left\ndrop-withdrawn\n", () => {
+    expect run_command("journal mirror --carries rules --up-to 5") == printed(0, """
+      BEHIND: the mirror is a faithful copy of a past state.
+      Position: 4, which explains 3 of 3 entries.
+      Lag: 4 events (5-8), which alone leaves 2 files out of date.
+      Carries: 1 of the registry's 2 files.
+
+      Removed, replaced or withdrawn since 5:
+        left 1.1 aa11: now withdrawn
+
+      Repairs up to 5:
+        delete left 1.2
+      """)
+  })
+}
