@@ -340,6 +340,27 @@ fn World.repairs(self, mirror: State) -> List<Text> {
   deletions + others
 }
 
+// What has become of each entry that the repairs aim at, if that's a reason not to serve it.
+fn World.since_lines(self, mirror: State) -> List<Text> {
+  current = @whole_states[@head()]
+  var lines = List<Text>()
+  for file in all_files() {
+    entry = @aim().get(file) else continue
+    checksum = entry.cut(' ').0
+    if @has_removed(file, checksum) and mirror.get(file) == entry {
+      lines.push("{file} {entry}: removed, but the mirror keeps it")
+    } else if @has_removed(file, checksum) {
+      lines.push("{file} {entry}: removed, so the repairs leave it out")
+    } else if checksum_in(current, file) is some(other) and other != checksum {
+      lines.push("{file} {entry}: replaced by {other}")
+    } else if current[file] == "{entry} withdrawn" {
+      lines.push("{file} {entry}: now withdrawn")
+    }
+  }
+
+  lines
+}
+
 fn spelled_out(line: Str) -> Text {
   line
     .replace(Package.q.word, `\u{440}`)
@@ -504,6 +525,10 @@ fn World.run_lines(self, run: [Int]) -> List<Text> {
 
 fn lines_of(lines: [Text]) -> Text { lines.map(line => "{line}\n").join("") }
 
+fn World.since_title(self) -> Text {
+  "Removed, replaced or withdrawn since {@up_to else @serials[@head()]}"
+}
+
 fn World.report(self, mirror: State) -> Text {
   position = @best_position(mirror)
   var text = lines_of([
@@ -530,6 +555,7 @@ fn World.report(self, mirror: State) -> Text {
     ("Entries ahead of the position", ahead.map(file => @spans_line(mirror, file))),
     ("Foreign entries", foreign.map(file => @foreign_line(mirror, file))),
     ("Entries outside the rules", outside.map(file => @outside_line(mirror, file))),
+    (@since_title(), @since_lines(mirror)),
     ("Repairs with characters outside ASCII", outside_ascii.map(line => spelled_out(line))),
     (if @up_to is some(serial) { "Repairs up to {serial}" } else { "Repairs" }, @repairs(mirror)),
   ] {
@@ -803,5 +829,33 @@ test "the printed repairs leave only what was listed at the serial, and restore 
     }
 
     expect mirror.all((file, entry) => world.aim().get(file) == entry)
+  }
+}
+
+// This knows nothing of the reasons, or of what counts as removed.
+test "the report names each file that its repairs leave out, or leave against the registry's word" (
+  history: History,
+  rules: RuleList?,
+  stop: u8,
+  damage: List<Step>,
+) {
+  plain = world_of(history, rules)
+  current = plain.whole_states[plain.head()]
+  before = plain.damaged(stop, damage)
+  for serial in plain.cutoffs() {
+    world = World { ..plain, up_to: serial }
+    var mirror = copy before
+    for line in world.output(:repairs, before).lines() { expect apply(edit mirror, line) }
+
+    text = world.output(:report, before)
+    named = text.split_text("\n\n").first_where(part => part.starts_with("Removed")) else ""
+    for file, entry in mirror {
+      is_vouched_for = current.get(file) == entry or current.get(file) == entry.cut(' ').0
+      expect is_vouched_for != named.contains("\n  {file} {entry}: ")
+    }
+
+    for file, entry in world.aim() {
+      expect mirror.has(file) != named.contains("\n  {file} {entry}: removed, so the repairs leave")
+    }
   }
 }
