@@ -1,15 +1,5 @@
 # Notes
 
-## Open question
-**What should `--up-to` do with a file that was listed at SERIAL, and removed afterwards?** Its ticket
-aims the repairs at the listing at SERIAL, which would fetch the file. SPEC.md says that they never
-restore a removed package (rule 6), and the ticket doesn't lift that, so the rule wins:
-
-- A mirror that lacks the file doesn't fetch it.
-- One that has it with another checksum or mark than at SERIAL deletes it.
-- One that has it just as it was at SERIAL keeps it, as the ticket asks, since nothing is brought back.
-  Should that copy be deleted too? It may have been removed for being harmful.
-
 ## Rules that must always hold
 The first nine are about inputs that aren't refused. With `--carries`, a state or the current listing
 means its carried part, and under `drop-withdrawn` a mirror applies a withdrawal as a removal, and any
@@ -20,7 +10,8 @@ restoration as a publication of the checksum that the registry then had.
 3. A file whose checksum never appeared in the journal is always flagged as foreign, carried or not.
 4. No position explains more of the mirror's entries than the one that's reported.
 5. Applying the repair list, as it's printed, gives exactly the registry's current listing. With
-   `--up-to`, it gives the listing at SERIAL, less the files that rule 6 keeps out.
+   `--up-to`, it gives the listing at SERIAL, less the files that rule 6 keeps out. A removed file
+   stays only if the mirror has it just as it was at SERIAL.
 6. The repair list never brings back a removed file or package, even one that was removed after SERIAL.
 7. An event that the mirror applied is never called plainly missed, if the mirror applied some of the
    journal's events in order and did nothing else.
@@ -35,9 +26,12 @@ restoration as a publication of the checksum that the registry then had.
 15. Once the repairs up to a SERIAL are applied, every entry that the mirror has is one that the
     registry listed at SERIAL.
 16. With the journal's last serial, the repairs are just those given without `--up-to`.
-17. A SERIAL that's accepted changes nothing but the repairs.
+17. A SERIAL that's accepted changes nothing but the repairs, and the section on what was removed,
+    replaced or withdrawn since.
 18. A SERIAL that's above the journal's last, negative or not a number never gets a view.
 19. Nor does an option that's given twice, even with the same value.
+20. If the repairs up to a SERIAL leave the mirror with a file that the registry no longer lists, or
+    lists with another checksum, the report names it.
 
 ## Other rules
 - An input with no final newline is called cut off, with its last line's number, whatever else is wrong

@@ -128,8 +128,8 @@ and marks and checksums return to what they were.
     delete zip 3.0
     fetch parser 2.1 c2c1
 
-In the report, those are headed `Repairs up to 108:`. All the rest, including the verdict, the lag and
-the exit code, is still about the whole journal.
+In the report, those are headed `Repairs up to 108:`. The verdict, the lag, the other findings and the
+exit code are still about the whole journal.
 
 SERIAL is a whole number, 0 or more. If no event has it, it means the last event before it, or the start.
 One above the journal's last is refused, since the journal may be stale.
@@ -138,12 +138,31 @@ One above the journal's last is refused, since the journal may be stale.
 with the same checksum. It isn't fetched, and a copy with the wrong checksum or mark is deleted. Here
 lef-pad 1.0 was listed at 103, and removed at 104:
 
-    $ tmp/main example/journal.txt - --up-to 103 --show repairs < /dev/null
-    fetch left-pad 1.0 a1a0
-    fetch parser 2.0 c2c0
+    $ tmp/main example/journal.txt - --up-to 103 < /dev/null
+    BEHIND: the mirror is a faithful copy of a past state.
+    Position: 0, which explains 0 of 0 entries.
+    Lag: 12 events (101-112), which alone leaves 7 files out of date.
+
+    Removed, replaced or withdrawn since 103:
+      lef-pad 1.0 bad0: removed, so the repairs leave it out
+
+    Repairs up to 103:
+      fetch left-pad 1.0 a1a0
+      fetch parser 2.0 c2c0
 
 But a mirror that still has such a file, just as it was at SERIAL, keeps it. So `--up-to` holds removals
-back too. The repairs without it show them.
+back too, and it undoes the registry's later corrections.
+
+**"Removed, replaced or withdrawn since" names those files,** even if there are no repairs. It compares
+each entry that was listed at SERIAL, and carried then, with the registry's whole current listing. A line
+has the entry as it was at SERIAL, and the first of these reasons that applies:
+
+- `removed, but the mirror keeps it`: the mirror goes on serving it, and it could be malware.
+- `removed, so the repairs leave it out`: the mirror won't have the file at all.
+- `replaced by CHECKSUM`: the registry now has that checksum, and the mirror will have the old one.
+- `now withdrawn`: it wasn't at SERIAL, so the mirror will serve it with no mark.
+
+An entry that was only restored, or was changed and changed back, has no line.
 
 ## Reading the report
 - **The position** is the serial after which the most of the mirror's entries were correct, or 0 for

@@ -819,6 +819,10 @@ test "a current mirror is taken back to the serial, and is still called current"
       Position: 5, which explains 3 of 3 entries.
       Lag: none.
 
+      Removed, replaced or withdrawn since 2:
+        left 1.0 aa11: now withdrawn
+        parser 2.0 bb20: replaced by bb99
+
       Repairs up to 2:
         delete zip 1.0
         restore left 1.0
@@ -833,6 +837,9 @@ test "a mirror that's at the serial has no repairs, and all of its lag" with sce
       BEHIND: the mirror is a faithful copy of a past state.
       Position: 2, which explains 2 of 2 entries.
       Lag: 3 events (3-5), which alone leaves 3 files out of date.
+
+      Removed, replaced or withdrawn since 2:
+        zip 1.0 cc33: now withdrawn
       """)
   })
 }

@@ -793,7 +793,7 @@ test "up to any serial, each view is the model's" (
   }
 }
 
-test "a serial changes nothing but the repairs, and the last one only their heading" (
+test "a serial changes just its section and the repairs, and the last one only their heading" (
   history: History,
   rules: RuleList?,
   stop: u8,
@@ -804,7 +804,8 @@ test "a serial changes nothing but the repairs, and the last one only their head
   usual = plain.output(:report, mirror)
   for serial in plain.cutoffs() {
     text = World { ..plain, up_to: serial }.output(:report, mirror)
-    expect text.cut_text("\nRepairs").0 == usual.cut_text("\nRepairs").0
+    expect text.cut_text("\nRemoved, replaced").0.cut_text("\nRepairs").0
+      == usual.cut_text("\nRepairs").0
     if serial == plain.serials.last() {
       expect text == usual.replace("\nRepairs:", "\nRepairs up to {serial}:")
     }

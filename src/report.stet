@@ -3,6 +3,7 @@ import ./carried { Part }
 import ./diagnosis { Cause, Diagnosis, Fault }
 import ./journal { Cutoff }
 import ./listing { Entry, FileId, Listing }
+import ./recalls { Reason }
 import ./registry { Registry }
 import ./repairs { Repair, Target }
 import ./rules { Rules }
@@ -12,7 +13,7 @@ import ./spans { Span }
 pub type View = report | repairs | spans
 
 // `registry` is always the whole one, and `part` is none for a mirror that has no rules. Only the
-// repairs heed `up_to`.
+// repairs and the section on recalls heed `up_to`.
 pub fn render(
   view: View,
   registry: Registry,
@@ -86,6 +87,7 @@ fn full(
     + section("Entries ahead of the position", fault_lines(registry, found.faults, :ahead))
     + section("Foreign entries", foreign_lines(registry, found.faults))
     + section("Entries outside the rules", outside)
+    + recalls_section(registry, mirror, part, up_to)
     + section("Repairs with characters outside ASCII", outside_ascii(repair_lines))
     + section(repairs_title, repair_lines)
 }
@@ -229,5 +231,22 @@ fn why_outside(rules: Rules, id: FileId, entry: Entry) -> Text {
     :excluded(line_number) => "excluded by line {line_number}"
     :not_included => "no line includes it"
     :dropped => "withdrawn files are dropped"
+  }
+}
+
+fn recalls_section(registry: Registry, mirror: Listing, part: Part?, up_to: Cutoff?) -> Text {
+  cutoff = up_to else return ""
+  target = Target { whole: registry, followed: followed(registry, part), position: cutoff.position }
+  lines = recalls.find(target, mirror)
+    .map(recall => "{recall.id} {recall.entry}: {why_recalled(recall.reason)}")
+  section("Removed, replaced or withdrawn since {cutoff.serial}", lines)
+}
+
+fn why_recalled(reason: Reason) -> Text {
+  match reason {
+    :removed_but_kept => "removed, but the mirror keeps it"
+    :removed_and_left_out => "removed, so the repairs leave it out"
+    :replaced(checksum) => "replaced by {checksum}"
+    :withdrawn => "now withdrawn"
   }
 }
