@@ -1037,3 +1037,26 @@ test "only what was carried is named, and a dropped file isn't called removed" w
       """)
   })
 }
+
+test "the repair list alone comes with a warning of a misspelled rule" with scenarios {
+  journal = "1 publish left 1.0 aa11\n2 publish requests 1.0 bb22\n"
+  mirror = "left 1.0 aa11\nrequests 1.0 bb22\n"
+  with_rules(journal, mirror, "include left\ninclude reqests\n", () => {
+    expect run_command("journal mirror --carries rules --show repairs") == CommandResult {
+      exit_code: 1,
+      stdout: "delete requests 1.0\n",
+      stderr: "\nRules that match nothing:\n  line 2: include reqests\n",
+    }
+  })
+}
+
+test "the repair list alone comes with a warning of a removed file that's kept" with scenarios {
+  journal = "1 publish bad 1 aa\n2 publish ok 1 bb\n3 remove-package bad\n"
+  with_files(journal, "bad 1 aa\n", () => {
+    expect run_command("journal mirror --up-to 2 --show repairs") == CommandResult {
+      stdout: "fetch ok 1 bb\n",
+      stderr: "\nRemoved, replaced or withdrawn since 2:\n"
+        + "  bad 1 aa: removed, but the mirror keeps it\n",
+    }
+  })
+}
