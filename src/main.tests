@@ -1060,3 +1060,33 @@ test "the repair list alone comes with a warning of a removed file that's kept" 
     }
   })
 }
+
+// A section of a report, with the blank line before it, or "" if there's none with such a title.
+fn section_of(text: Str, title: Str) -> Text {
+  paragraph = text.split_text("\n\n").first_where(part => part.starts_with(title)) else return ""
+  "\n{paragraph.trim_suffix("\n")}\n"
+}
+
+test "the repair list has the report's warnings on standard error, and no other view has any" (
+  history: History,
+  stop: u8,
+  damage: List<Step>,
+  lines: RuleList?,
+  choice: u8,
+) with scenarios {
+  case = model.case_of(history, stop, damage, lines)
+  events = case.journal.lines()
+  if events.is_empty() { return }
+
+  serial = events[Int(choice) % events.size].cut(' ').0
+  carries = if lines is none { "" } else { "--carries rules" }
+  command = "journal mirror {carries} {each("", "--up-to {serial}")}"
+  with_rules(case.journal, case.listing, case.rules, () => {
+    full = run_command(command)
+    alone = run_command("{command} --show repairs")
+    expect alone.stderr
+      == section_of(full.stdout, "Rules that match nothing") + section_of(full.stdout, "Removed")
+    expect alone.exit_code == outcome_of(case).exit_code
+    expect full.stderr.is_empty() and run_command("{command} --show spans").stderr.is_empty()
+  })
+}
