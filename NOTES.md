@@ -32,6 +32,8 @@ restoration as a publication of the checksum that the registry then had.
 19. Nor does an option that's given twice, even with the same value.
 20. If the repairs up to a SERIAL leave the mirror with a file that the registry no longer lists, or
     lists with another checksum, the report names it.
+21. The warnings of `--show repairs` never change its standard output or its exit code, even if they
+    can't be written.
 
 ## Other rules
 - An input with no final newline is called cut off, with its last line's number, whatever else is wrong
@@ -75,3 +77,5 @@ restoration as a publication of the checksum that the registry then had.
   publications has the checksum that it had at SERIAL. A checksum that was only replaced is fetched.
 - Under `--up-to` and `drop-withdrawn`, a file that was withdrawn after SERIAL is fetched, since the
   registry didn't remove it.
+- The warnings of `--show repairs` are written after the list, even if that was lost. Each section has a
+  blank line before it, as in the report.

@@ -33,6 +33,10 @@ Build it with `stet build`, and run it:
 mirror's entries was correct. The listing may be `-`, for standard input. An option that's given twice
 is refused, even with the same value.
 
+`--show repairs` also writes two of the report's sections to standard error, unless they're empty: "Rules
+that match nothing" and "Removed, replaced or withdrawn since". If they can't be written, the list and the
+exit code are the same.
+
 It exits with 0 if the mirror is current or merely behind, 1 if it's broken, 2 for bad input or
 arguments, and 3 if its output was lost. Two million events and as many entries take 5 to 15 seconds
 and 1.5 to 3 GB, depending on the listing's order and how much of it is wrong.
@@ -109,8 +113,8 @@ that are printed are still the whole journal's, and so is all of `--show spans`.
 refused like the other inputs, and is also refused if it has no rules.
 
 **Read the report before you apply the repairs,** since they delete whatever isn't carried. A misspelled
-rule shows under "Rules that match nothing", but `--show repairs` gives no such warning. Nor does any
-view if RULES was cut just after a newline.
+rule shows under "Rules that match nothing", which `--show repairs` writes to standard error. But no view
+warns you if RULES was cut just after a newline.
 
 On two million events, ten thousand rules that name their package exactly and twenty with `*` in it can
 double the time, and add up to 1 GB. A rule with `*` in its package is tried on every file, so

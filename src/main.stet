@@ -2,6 +2,7 @@
 import cli
 import io
 import system
+import unix { Stderr }
 import ./carried { Part }
 import ./diagnosis { Verdict }
 import ./journal { Cutoff, Event }
@@ -135,6 +136,15 @@ table exit_code(verdict: Verdict) -> u8 {
   :broken             => 1
 }
 
+// The warnings come last, so they can't hold the output up, and losing them isn't a failure.
+// They're written even if the output is lost, since part of it may have been read.
+fn print(output: Str, warnings: Str) {
+  var failure: Failure? = none
+  io.write_stdout(output) catch e { failure = :write_failed("the output is incomplete: {e}") }
+  if not warnings.is_empty() { _ = Stderr.write(warnings) }
+  if failure is some(lost) { fail lost }
+}
+
 fn run(options: Options) -> u8 {
   history = read_journal(options.journal)
   up_to = options.up_to.map(given => find_cutoff(history, given))
@@ -146,7 +156,7 @@ fn run(options: Options) -> u8 {
   }
 
   output = report.render(options.show, history, mirror, found, part, up_to)
-  io.write_stdout(output) catch e { fail Failure.write_failed("the output is incomplete: {e}") }
+  print(output, report.warnings(options.show, history, mirror, part, up_to))
   exit_code(found.verdict)
 }
 

@@ -880,7 +880,12 @@ test "a later removal stops a fetch, and a later withdrawal doesn't" with scenar
   journal = "{two_files}3 withdraw left 1.0\n4 remove-package left-pad\n"
   with_rules(journal, "", "drop-withdrawn\n", () => {
     expect run_command("journal mirror --up-to 2 --show repairs {each("", "--carries rules")}")
-      == printed(0, "fetch left 1.0 aa11")
+      == CommandResult {
+        stdout: "fetch left 1.0 aa11\n",
+        stderr: "\nRemoved, replaced or withdrawn since 2:\n"
+          + "  left 1.0 aa11: now withdrawn\n"
+          + "  left-pad 1.0 bb22: removed, so the repairs leave it out\n",
+      }
   })
 }
 
@@ -1088,5 +1093,14 @@ test "the repair list has the report's warnings on standard error, and no other 
       == section_of(full.stdout, "Rules that match nothing") + section_of(full.stdout, "Removed")
     expect alone.exit_code == outcome_of(case).exit_code
     expect full.stderr.is_empty() and run_command("{command} --show spans").stderr.is_empty()
+  })
+}
+
+test "the warnings are written even if the repair list is lost" with scenarios {
+  with_rules(two_files, "left 1.0 aa11\n", "include lfet\n", () => {
+    process = start_command("journal mirror --carries rules --show repairs")
+    process.close_output()
+    expect process.wait_for_exit(1m) == 3
+    expect process.stderr().starts_with("\nRules that match nothing:\n  line 1: include lfet\n")
   })
 }

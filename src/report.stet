@@ -38,6 +38,18 @@ pub fn render(
   }
 }
 
+// What goes to standard error, so that the repair list isn't applied without the report's warnings.
+pub fn warnings(
+  view: View,
+  registry: Registry,
+  mirror: Listing,
+  part: Part?,
+  up_to: Cutoff?,
+) -> Text {
+  if view is not :repairs { return "" }
+  unmatched_section(registry, part) + recalls_section(registry, mirror, part, up_to)
+}
+
 // What the mirror is meant to copy.
 fn followed(registry: Registry, part: Part?) -> read Registry { part?.registry else registry }
 
@@ -64,10 +76,9 @@ fn full(
     lag_line(registry, found, to_current),
   ]
 
-  var unmatched = List<Text>(), outside = List<Text>()
+  var outside = List<Text>()
   if part is some(carried_part) {
     summary.push(carries_line(registry, carried_part))
-    unmatched = carried_part.rules.unmatched(registry.events).map(filter => "{filter}")
     outside = outside_lines(carried_part.rules, found.faults)
   }
 
@@ -79,7 +90,7 @@ fn full(
 
   repair_lines = plan.map(repair => "{repair}")
   as_lines(summary)
-    + section("Rules that match nothing", unmatched)
+    + unmatched_section(registry, part)
     + section("Skipped runs of events", run_lines(registry, skipped.runs))
     + section("Events that may have been skipped", event_lines(registry, skipped.doubtful))
     + section("Files that those left wrong", fault_lines(registry, found.faults, :stale))
@@ -161,6 +172,12 @@ fn lag_line(registry: Registry, found: Diagnosis, plan: [Repair]) -> Text {
 fn carries_line(registry: Registry, part: Part) -> Text {
   all = registry.file_count().with_noun("file", "files")
   "Carries: {part.registry.file_count().with_commas()} of the registry's {all}."
+}
+
+fn unmatched_section(registry: Registry, part: Part?) -> Text {
+  carried_part = part else return ""
+  lines = carried_part.rules.unmatched(registry.events).map(filter => "{filter}")
+  section("Rules that match nothing", lines)
 }
 
 fn event_lines(registry: Registry, positions: [Size]) -> List<Text> {

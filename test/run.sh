@@ -34,5 +34,24 @@ expect_text err 'no such file or folder'
 expect_exit 2 "$PROGRAM" journal - < .
 expect_text err "standard input: it's a folder"
 
+# Prints the repairs under a misspelled rule, and then the exit code.
+warned_repairs() {
+  code=0
+  "$PROGRAM" journal behind --carries rules --show repairs || code=$?
+  echo "exit $code"
+}
+
+printf 'exclude pda\n' > rules
+printf 'fetch pad 2 bb\nexit 0\n' > expected
+warned_repairs 2> err | diff expected -
+expect_text err 'line 1: exclude pda'
+
+# Those are the same if standard error is closed, on a full disk, or a pipe whose reader has gone.
+mkfifo pipe
+exec 3<> pipe 4> pipe 3<&-
+warned_repairs 2>&- | diff expected -
+warned_repairs 2> /dev/full | diff expected -
+warned_repairs 2>&4 | diff expected -
+
 expect_exit 0 "$PROGRAM" --help
 expect_text out usage
