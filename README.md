@@ -262,6 +262,12 @@ With `--up-to`, whether or not there are rules:
 - The list names no file twice, and none that was already as at SERIAL.
 - A file that stays removed is never fetched, withdrawn or restored. It isn't always deleted: a copy
   that's just as it was at SERIAL stays on the mirror.
+- The entries that are named as removed, replaced or withdrawn are just those that were listed and
+  carried at SERIAL, and have one of the reasons above. Each is named once, with its first reason.
+- If the repairs leave the mirror with a file that the registry no longer lists, or lists with another
+  checksum, it's one of those. So is one that's left unmarked, though it's now withdrawn.
+- Of the entries that were listed and carried at SERIAL, those that are said to be left out are just
+  those that the mirror lacks after the repairs.
 
 The runtime enforces that only the two operands and RULES are read, by the limits in package.stet.
 
@@ -280,8 +286,11 @@ The runtime enforces that only the two operands and RULES are read, by the limit
   and of entries explained. Also a flagged file's entry and spans, whether it's ahead or left wrong by a
   skip, and which reason is given if it's outside the rules. And that an event which concerns no carried
   file plays no part in the skips.
-- With `--up-to`: reading SERIAL and passing it on to the repairs, that it changes nothing else, and that
-  the last serial prints the same repairs as no option does.
+- With `--up-to`: reading SERIAL and passing it on to the repairs and to the section on what was removed,
+  replaced or withdrawn, that it changes nothing else, and that the last serial prints the same repairs
+  as no option does.
+- That an option that's given twice is refused.
+- What `--show repairs` writes to standard error, and that a failure to write it changes nothing else.
 - That the program doesn't crash. Indexes and sums that aren't proved safe are checked as it runs.
 
 src/model.tests compares all three views with a slow model, on generated journals with gaps in their

@@ -99,7 +99,7 @@ pub proof fn kept_was_not_removed(events: [Event], id: FileId, checksum: Text, s
   }
 }
 
-pub proof fn listed_is_kept_or_removed(
+proof fn listed_is_kept_or_removed(
   events: [Event],
   id: FileId,
   checksum: Text,
@@ -115,6 +115,27 @@ pub proof fn listed_is_kept_or_removed(
   // Unless the last event settles it, it's as it was before that event.
   if entry_at(events, until, id)?.checksum != checksum and not removes(events[until - 1], id) {
     listed_is_kept_or_removed(events, id, checksum, position, until - 1)
+  }
+}
+
+pub proof fn listed_is_kept_unless_removed(
+  events: [Event],
+  id: FileId,
+  checksum: Text,
+  position: Int,
+) {
+  require entry_at(events, position, id)?.checksum == checksum
+
+  claim copy_stays_removed(events, id, checksum)
+    != any since in 0..=events.size { is_kept(events, id, checksum, since, events.size) }
+
+  listed_is_kept_or_removed(events, id, checksum, position, events.size)
+  prove every since in 0..=events.size {
+    if is_kept(events, id, checksum, since, events.size) {
+      not copy_stays_removed(events, id, checksum)
+    }
+  } by {
+    kept_was_not_removed(events, id, checksum, since)
   }
 }
 

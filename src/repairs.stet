@@ -72,14 +72,7 @@ fn replacement(target: Target, id: FileId) -> Entry? {
 
   listed = try target.followed.past_entry(target.position, id)
 
-  proof journal.listed_is_kept_or_removed(events, id, listed.checksum, target.position, events.size)
-  prove every since in 0..=events.size {
-    if journal.is_kept(events, id, listed.checksum, since, events.size) {
-      not copy_stays_removed(events, id, listed.checksum)
-    }
-  } by {
-    journal.kept_was_not_removed(events, id, listed.checksum, since)
-  }
+  proof journal.listed_is_kept_unless_removed(events, id, listed.checksum, target.position)
 
   is_current = target.position == target.whole.head()
   if is_current or target.whole.may_fetch(id, listed.checksum) { listed } else { none }

@@ -46,6 +46,8 @@ pub fn warnings(
   part: Part?,
   up_to: Cutoff?,
 ) -> Text {
+  proved require if part is some(carried_part) { carried_part.is_part_of(registry) }
+
   if view is not :repairs { return "" }
   unmatched_section(registry, part) + recalls_section(registry, mirror, part, up_to)
 }
@@ -252,6 +254,8 @@ fn why_outside(rules: Rules, id: FileId, entry: Entry) -> Text {
 }
 
 fn recalls_section(registry: Registry, mirror: Listing, part: Part?, up_to: Cutoff?) -> Text {
+  proved require if part is some(carried_part) { carried_part.is_part_of(registry) }
+
   cutoff = up_to else return ""
   target = Target { whole: registry, followed: followed(registry, part), position: cutoff.position }
   lines = recalls.find(target, mirror)
