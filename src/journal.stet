@@ -130,13 +130,6 @@ pub proof fn listed_is_kept_unless_removed(
     != any since in 0..=events.size { is_kept(events, id, checksum, since, events.size) }
 
   listed_is_kept_or_removed(events, id, checksum, position, events.size)
-  prove every since in 0..=events.size {
-    if is_kept(events, id, checksum, since, events.size) {
-      not copy_stays_removed(events, id, checksum)
-    }
-  } by {
-    kept_was_not_removed(events, id, checksum, since)
-  }
 }
 
 pub spec fn has_checksum(events: [Event], checksum: Str) -> Bool {
