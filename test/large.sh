@@ -72,6 +72,13 @@ check 1 --carries rules
 expect_line "BROKEN: delay can't explain 50,000 files."
 expect_line '  big v500000.zip aa: excluded by line 50000'
 
+# That package is then removed. Held back, the mirror keeps all that it carries, and each is named.
+echo '500001 remove-package big' >> journal
+check 1 --carries rules --up-to 500000 --show repairs 2> warnings
+expect_count 50000 .
+mv warnings out
+expect_count 450000 ': removed, but the mirror keeps it$'
+
 # One file that's withdrawn and restored again and again, and one package that keeps being removed.
 awk 'BEGIN {
   print ++n, "publish flap 1 aa"
