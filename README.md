@@ -132,8 +132,12 @@ and marks and checksums return to what they were.
     delete zip 3.0
     fetch parser 2.1 c2c1
 
-In the report, those are headed `Repairs up to 108:`. The verdict, the lag, the other findings and the
-exit code are still about the whole journal.
+    Removed, replaced or withdrawn since 108:
+      left-pad 1.1 a1a1: now withdrawn
+
+That warning goes to standard error. In the report it comes before the repairs, which are headed
+`Repairs up to 108:`. All the rest, including the verdict, the lag and the exit code, is still about the
+whole journal.
 
 SERIAL is a whole number, 0 or more. If no event has it, it means the last event before it, or the start.
 One above the journal's last is refused, since the journal may be stale.
