@@ -99,7 +99,7 @@ pub proof fn kept_was_not_removed(events: [Event], id: FileId, checksum: Text, s
   }
 }
 
-proof fn listed_is_kept_or_removed(
+pub proof fn listed_is_kept_or_removed(
   events: [Event],
   id: FileId,
   checksum: Text,

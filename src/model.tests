@@ -342,6 +342,7 @@ fn World.repairs(self, mirror: State) -> List<Text> {
 
 // What has become of each entry that the repairs aim at, if that's a reason not to serve it.
 fn World.since_lines(self, mirror: State) -> List<Text> {
+  if @up_to is none { return [] }
   current = @whole_states[@head()]
   var lines = List<Text>()
   for file in all_files() {

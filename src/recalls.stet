@@ -30,11 +30,8 @@ fn reason_for(target: Target, mirror: Listing, id: FileId, listed: Entry) -> Rea
 
   whole = target.whole
   match whole.past_entry(whole.head(), id) {
-    some(current) if current.checksum == listed.checksum => if current.is_withdrawn
-        and not listed.is_withdrawn {
-      :withdrawn
-    } else {
-      none
+    some(current) if current.checksum == listed.checksum => {
+      if current.is_withdrawn and not listed.is_withdrawn { :withdrawn } else { none }
     }
     some(current) if whole.may_fetch(id, listed.checksum) => :replaced(current.checksum)
     else => if mirror.get(id) == listed { :removed_but_kept } else { :removed_and_left_out }
