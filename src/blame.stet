@@ -161,9 +161,9 @@ fn marking(id: FileId, entry: Entry) -> Action {
 
 // A mirror can't have applied an event after these positions that sets a file's contents, or its
 // mark, since nothing later could have brought back what the mirror has.
-data Cutoffs { contents: Size, mark: Size }
+data AppliedBounds { contents: Size, mark: Size }
 
-fn Cutoffs.for_event(self, event: Event) -> Size {
+fn AppliedBounds.for_event(self, event: Event) -> Size {
   if sets_contents(event) { @contents } else { @mark }
 }
 
@@ -215,11 +215,11 @@ proof fn stays_other(
 
 // This looks as far as the journal's end, because the position that fits a broken mirror best can
 // be before events that it applied. It's none for a foreign entry.
-fn cutoffs_of(registry: Registry, id: FileId, held: Entry?) -> Cutoffs? {
+fn applied_bounds(registry: Registry, id: FileId, held: Entry?) -> AppliedBounds? {
   spec events = registry.events
-  claim if result is some(cutoffs) {
+  claim if result is some(bounds) {
     every at in 1..=events.size {
-      if touches(events[at - 1], id) and at > cutoffs.for_event(events[at - 1]) {
+      if touches(events[at - 1], id) and at > bounds.for_event(events[at - 1]) {
         rules_out(events, at, id, held)
       }
     }
@@ -239,7 +239,7 @@ fn cutoffs_of(registry: Registry, id: FileId, held: Entry?) -> Cutoffs? {
       stays_present(events, applied, at, events.size, id)
     }
 
-    return Cutoffs { contents: last, mark: registry.head() }
+    return AppliedBounds { contents: last, mark: registry.head() }
   }
 
   published = (try sources_of(registry, id, entry)).publications.last
@@ -257,7 +257,7 @@ fn cutoffs_of(registry: Registry, id: FileId, held: Entry?) -> Cutoffs? {
     stays_other(events, applied, at, events.size, id, entry, published, marked)
   }
 
-  Cutoffs { contents: published, mark: max(published, marked) }
+  AppliedBounds { contents: published, mark: max(published, marked) }
 }
 
 // The positions of the events that the listing shows weren't applied, which includes ordinary lag.
@@ -266,30 +266,30 @@ fn unapplied(registry: Registry, mirror: Listing) -> Set<Size> {
   claim every at in result { is_shown_missed(events, mirror, at) }
 
   // A timeline leaves out a package's removal if an earlier one already took the file, so each
-  // package has a cutoff too, which is the earliest of its files'.
-  var found = Set<Size>(), package_cutoffs = Map<Text, Size>()
+  // package has a bound too, which is the earliest of its files'.
+  var found = Set<Size>(), package_bounds = Map<Text, Size>()
   for id, timeline in registry.timelines {
     invariant every at in found { is_shown_missed(events, mirror, at) }
-    invariant every package, cutoff in package_cutoffs {
-      every at in cutoff + 1..=events.size {
+    invariant every package, bound in package_bounds {
+      every at in bound + 1..=events.size {
         if events[at - 1].action == :remove_package(package) { is_shown_missed(events, mirror, at) }
       }
     }
 
     held = mirror.get(id)
     if held == timeline.latest() { continue }
-    cutoffs = cutoffs_of(registry, id, held) else continue
+    bounds = applied_bounds(registry, id, held) else continue
     for change in timeline.changes {
       invariant every at in found { is_shown_missed(events, mirror, at) }
 
       event = registry.events[change.position - 1]
-      if event.action.names(id) and change.position > cutoffs.for_event(event) {
+      if event.action.names(id) and change.position > bounds.for_event(event) {
         found.add(change.position)
       }
     }
 
-    if cutoffs.contents < (package_cutoffs.get(id.package) else registry.head()) {
-      package_cutoffs[id.package] = cutoffs.contents
+    if bounds.contents < (package_bounds.get(id.package) else registry.head()) {
+      package_bounds[id.package] = bounds.contents
     }
   }
 
@@ -297,7 +297,7 @@ fn unapplied(registry: Registry, mirror: Listing) -> Set<Size> {
     invariant every at in found { is_shown_missed(events, mirror, at) }
 
     :remove_package(package) = event.action else continue
-    if package_cutoffs.get(package) is some(cutoff) and index >= cutoff { found.add(index + 1) }
+    if package_bounds.get(package) is some(bound) and index >= bound { found.add(index + 1) }
   }
 
   found

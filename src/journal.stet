@@ -30,17 +30,17 @@ pub spec fn entry_at(events: [Event], position: Int, id: FileId) -> Entry? {
   }
 }
 
-// A serial that the operator gave, and the position that it stands for.
-pub data Cutoff { serial: Int, position: Size }
+// The SERIAL of `--up-to`, and the position that it stands for.
+pub data UpTo { serial: Int, position: Size }
 
 // None if the serial is past the journal's end. One in a gap stands for the last event before it.
-pub fn cutoff_at(events: [Event], serial: Int) -> Cutoff? {
+pub fn locate_serial(events: [Event], serial: Int) -> UpTo? {
   claim (result is not none) == (events.last() is some(newest) and serial <= newest.serial)
-  claim if result is some(cutoff) {
-    cutoff.serial == serial
-      and cutoff.position <= events.size
-      and (cutoff.position == 0 or events[cutoff.position - 1].serial <= serial)
-      and every index in cutoff.position..events.size { events[index].serial > serial }
+  claim if result is some(up_to) {
+    up_to.serial == serial
+      and up_to.position <= events.size
+      and (up_to.position == 0 or events[up_to.position - 1].serial <= serial)
+      and every index in up_to.position..events.size { events[index].serial > serial }
   }
 
   // The last serial stands for the position that the repairs aim at by default.
@@ -48,7 +48,7 @@ pub fn cutoff_at(events: [Event], serial: Int) -> Cutoff? {
 
   if serial > (try events.last()).serial { return none }
   last = events.find_last_where(event => event.serial <= serial)
-  Cutoff { serial, position: if last is some(index) { index + 1 } else { 0 } }
+  UpTo { serial, position: if last is some(index) { index + 1 } else { 0 } }
 }
 
 pub fn Action.names(self, id: FileId) -> Bool {

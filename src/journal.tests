@@ -31,6 +31,6 @@ test "a line with the wrong words is refused" {
 test "a serial stands for the last event that isn't after it, up to the journal's end" {
   events = events_of("5 remove a 1\n6 remove a 1\n9 remove a 1")
   (serial, position) = each((0, 0), (4, 0), (5, 1), (6, 2), (8, 2), (9, 3))
-  expect cutoff_at(events, serial) == Cutoff { serial, position }
-  expect cutoff_at(events, 10) is none
+  expect locate_serial(events, serial) == UpTo { serial, position }
+  expect locate_serial(events, 10) is none
 }

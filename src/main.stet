@@ -5,7 +5,7 @@ import system
 import unix { Stderr }
 import ./carried { Part }
 import ./diagnosis { Verdict }
-import ./journal { Cutoff, Event }
+import ./journal { UpTo, Event }
 import ./listing { Listing }
 import ./registry { Registry }
 import ./report
@@ -122,9 +122,10 @@ fn read_rules(file: cli.File) -> Rules {
   parsed
 }
 
-fn find_cutoff(history: Registry, given: WholeNumber) -> Cutoff {
-  if given.to_int() is some(serial) and journal.cutoff_at(history.events, serial) is some(cutoff) {
-    return cutoff
+fn locate_up_to(history: Registry, given: WholeNumber) -> UpTo {
+  if given.to_int() is some(serial)
+      and journal.locate_serial(history.events, serial) is some(up_to) {
+    return up_to
   }
 
   fail Failure.bad_input("--up-to {given} is past the journal's end, so the journal may be stale")
@@ -147,7 +148,7 @@ fn print(output: Str, warnings: Str) {
 
 fn run(options: Options) -> u8 {
   history = read_journal(options.journal)
-  up_to = options.up_to.map(given => find_cutoff(history, given))
+  up_to = options.up_to.map(given => locate_up_to(history, given))
   mirror = read_listing(options.listing.path())
   part = options.carries.map(file => Part(history, read_rules(file)))
   found = match part {

@@ -2,7 +2,7 @@
 // The model works on the text that goes in and comes out, and shares no code with the program.
 import ./carried { Part }
 import ./diagnosis
-import ./journal { cutoff_at }
+import ./journal { locate_serial }
 import ./registry
 import ./report
 import ./samples { events_of, listing_of, rules_of }
@@ -207,13 +207,13 @@ fn output_of(
 ) -> Text {
   history = registry.replay(events_of(journal))
   mirror = listing_of(as_listing(state))
-  cutoff = up_to.map(serial => cutoff_at(history.events, serial) else panic("it's past the end"))
+  given = up_to.map(serial => locate_serial(history.events, serial) else panic("it's past the end"))
   if rules.is_empty() {
-    return report.render(view, history, mirror, diagnosis.diagnose(history, mirror), up_to: cutoff)
+    return report.render(view, history, mirror, diagnosis.diagnose(history, mirror), up_to: given)
   }
 
   part = Part(history, rules_of(rules))
-  report.render(view, history, mirror, diagnosis.diagnose_part(history, part, mirror), part, cutoff)
+  report.render(view, history, mirror, diagnosis.diagnose_part(history, part, mirror), part, given)
 }
 
 fn World.output(self, view: report.View, state: State) -> Text {
@@ -775,7 +775,7 @@ test "the skips are the same as if the events that concern no carried file weren
 }
 
 // Each event's serial and the number before it, which may be in a gap.
-fn World.cutoffs(self) -> List<Int> { @serials[1..].flat_map(serial => [serial - 1, serial]) }
+fn World.up_to_choices(self) -> List<Int> { @serials[1..].flat_map(serial => [serial - 1, serial]) }
 
 test "up to any serial, each view is the model's" (
   history: History,
@@ -786,7 +786,7 @@ test "up to any serial, each view is the model's" (
 ) {
   plain = world_of(history, rules)
   if plain.head() == 0 { return }
-  world = World { ..plain, up_to: plain.cutoffs()[Int(choice) % plain.cutoffs().size] }
+  world = World { ..plain, up_to: plain.up_to_choices()[Int(choice) % plain.up_to_choices().size] }
   for mirror in [world.damaged(stop, damage), World(history).damaged(stop, damage)] {
     expect world.output(:report, mirror) == world.report(mirror)
     expect world.output(:repairs, mirror) == lines_of(world.repairs(mirror))
@@ -803,7 +803,7 @@ test "a serial changes just its section and the repairs, and the last one only t
   plain = world_of(history, rules)
   mirror = plain.damaged(stop, damage)
   usual = plain.output(:report, mirror)
-  for serial in plain.cutoffs() {
+  for serial in plain.up_to_choices() {
     text = World { ..plain, up_to: serial }.output(:report, mirror)
     expect text.cut_text("\nRemoved, replaced").0.cut_text("\nRepairs").0
       == usual.cut_text("\nRepairs").0
@@ -821,7 +821,7 @@ test "the printed repairs leave only what was listed at the serial, and restore 
 ) {
   plain = world_of(history, rules)
   current = plain.whole_states[plain.head()]
-  for serial in plain.cutoffs() {
+  for serial in plain.up_to_choices() {
     world = World { ..plain, up_to: serial }
     before = world.damaged(stop, damage)
     var mirror = copy before
@@ -844,7 +844,7 @@ test "the report names each file that its repairs leave out, or leave against th
   plain = world_of(history, rules)
   current = plain.whole_states[plain.head()]
   before = plain.damaged(stop, damage)
-  for serial in plain.cutoffs() {
+  for serial in plain.up_to_choices() {
     world = World { ..plain, up_to: serial }
     var mirror = copy before
     for line in world.output(:repairs, before).lines() { expect apply(edit mirror, line) }

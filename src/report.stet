@@ -1,7 +1,7 @@
 // Puts the findings into words. Positions are shown as the serials that the operator knows.
 import ./carried { Part }
 import ./diagnosis { Cause, Diagnosis, Fault }
-import ./journal { Cutoff }
+import ./journal { UpTo }
 import ./listing { Entry, FileId, Listing }
 import ./recalls { Reason }
 import ./registry { Registry }
@@ -20,7 +20,7 @@ pub fn render(
   mirror: Listing,
   found: Diagnosis,
   part: Part? = none,
-  up_to: Cutoff? = none,
+  up_to: UpTo? = none,
 ) -> Text {
   proved require if part is some(carried_part) { carried_part.is_part_of(registry) }
 
@@ -44,7 +44,7 @@ pub fn warnings(
   registry: Registry,
   mirror: Listing,
   part: Part?,
-  up_to: Cutoff?,
+  up_to: UpTo?,
 ) -> Text {
   proved require if part is some(carried_part) { carried_part.is_part_of(registry) }
 
@@ -61,13 +61,7 @@ fn repairs_to(position: Size, registry: Registry, mirror: Listing, part: Part?) 
   repairs.plan(Target { whole: registry, followed: followed(registry, part), position }, mirror)
 }
 
-fn full(
-  registry: Registry,
-  mirror: Listing,
-  found: Diagnosis,
-  part: Part?,
-  up_to: Cutoff?,
-) -> Text {
+fn full(registry: Registry, mirror: Listing, found: Diagnosis, part: Part?, up_to: UpTo?) -> Text {
   proved require if part is some(carried_part) { carried_part.is_part_of(registry) }
 
   to_current = repairs_to(registry.head(), registry, mirror, part)
@@ -85,8 +79,8 @@ fn full(
   }
 
   (repairs_title, plan) = match up_to {
-    some(cutoff) =>
-      ("Repairs up to {cutoff.serial}", repairs_to(cutoff.position, registry, mirror, part))
+    some(given) =>
+      ("Repairs up to {given.serial}", repairs_to(given.position, registry, mirror, part))
     none => ("Repairs", to_current)
   }
 
@@ -253,14 +247,14 @@ fn why_outside(rules: Rules, id: FileId, entry: Entry) -> Text {
   }
 }
 
-fn recalls_section(registry: Registry, mirror: Listing, part: Part?, up_to: Cutoff?) -> Text {
+fn recalls_section(registry: Registry, mirror: Listing, part: Part?, up_to: UpTo?) -> Text {
   proved require if part is some(carried_part) { carried_part.is_part_of(registry) }
 
-  cutoff = up_to else return ""
-  target = Target { whole: registry, followed: followed(registry, part), position: cutoff.position }
+  given = up_to else return ""
+  target = Target { whole: registry, followed: followed(registry, part), position: given.position }
   lines = recalls.find(target, mirror)
     .map(recall => "{recall.id} {recall.entry}: {why_recalled(recall.reason)}")
-  section("Removed, replaced or withdrawn since {cutoff.serial}", lines)
+  section("Removed, replaced or withdrawn since {given.serial}", lines)
 }
 
 fn why_recalled(reason: Reason) -> Text {
