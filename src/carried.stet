@@ -2,11 +2,12 @@
 // positions as the whole one, so the mirror can be judged against it like any other.
 import ./journal { Action, Event, entry_at, stays_removed }
 import ./listing { Entry, FileId, Listing }
-import ./registry { Registry }
+import ./registry { Registry, replay }
 import ./repairs { Target, repaired }
 import ./rules { Rules }
 
-pub type Part { pub readonly rules: Rules, pub readonly registry: Registry }
+// `followed` is that journal, replayed. Elsewhere, `registry` is the one that it was cut from.
+pub type Part { pub readonly rules: Rules, pub readonly followed: Registry }
 
 // This defines the carried part of a state, from the whole journal.
 pub spec fn carried_at(events: [Event], rules: Rules, position: Int, id: FileId) -> Entry? {
@@ -14,69 +15,69 @@ pub spec fn carried_at(events: [Event], rules: Rules, position: Int, id: FileId)
   if rules.carries_entry(id, entry) { entry } else { none }
 }
 
-// At each of its positions, the journal `partial` lists just the carried part of the whole one's.
-spec fn lists_carried(partial: [Event], whole: [Event], rules: Rules) -> Bool {
+// At each of its positions, the journal `followed` lists just the carried part of `events`.
+spec fn lists_carried(followed: [Event], events: [Event], rules: Rules) -> Bool {
   every id: FileId {
-    every at in 0..=partial.size {
-      entry_at(partial, at, id) == carried_at(whole, rules, at, id)
+    every at in 0..=followed.size {
+      entry_at(followed, at, id) == carried_at(events, rules, at, id)
     }
   }
 }
 
-pub spec fn Part.is_part_of(self, whole: Registry) -> Bool {
-  @registry.events.size == whole.events.size
-    and lists_carried(@registry.events, whole.events, @rules)
+pub spec fn Part.is_part_of(self, registry: Registry) -> Bool {
+  @followed.events.size == registry.events.size
+    and lists_carried(@followed.events, registry.events, @rules)
 }
 
 // The event at `index` asks this of a mirror with these rules.
-spec fn asks(whole: [Event], rules: Rules, index: Int, asked: Action) -> Bool {
-  event = whole.get(index) else return false
+spec fn asks(events: [Event], rules: Rules, index: Int, asked: Action) -> Bool {
+  event = events.get(index) else return false
   match event.action {
     :publish(id, _) | :withdraw(id) | :restore(id) | :remove(id) if not rules.carries(id) =>
       asked is :nothing
     :withdraw(id) if rules.drops_withdrawn => asked == :remove(id)
     :restore(id) if rules.drops_withdrawn =>
-      entry_at(whole, index, id) is some(entry) and asked == :publish(id, entry.checksum)
+      entry_at(events, index, id) is some(entry) and asked == :publish(id, entry.checksum)
     else => asked == event.action
   }
 }
 
-fn action_at(whole: Registry, rules: Rules, index: Size) -> Action {
-  claim asks(whole.events, rules, index, result)
+fn action_at(registry: Registry, rules: Rules, index: Size) -> Action {
+  claim asks(registry.events, rules, index, result)
 
-  action = whole.events[index].action
+  action = registry.events[index].action
   match action {
     :publish(id, _) | :withdraw(id) | :restore(id) | :remove(id)
       if rules.file_exclusion(id) is not none => :nothing
     :withdraw(id) if rules.drops_withdrawn => :remove(id)
     :restore(id) if rules.drops_withdrawn => {
-      entry = whole.past_entry(index, id) else panic("replay refuses to restore an absent file")
+      entry = registry.past_entry(index, id) else panic("replay refuses to restore an absent file")
       :publish(id, entry.checksum)
     }
     else => action
   }
 }
 
-pub fn Part.new(whole: Registry, take rules: Rules) -> Part {
-  claim result.is_part_of(whole) and identical(result.rules, old rules)
+pub fn Part.new(registry: Registry, take rules: Rules) -> Part {
+  claim result.is_part_of(registry) and identical(result.rules, old rules)
 
   var events = List<Event>()
-  for index, event in whole.events {
+  for index, event in registry.events {
     invariant events.size == index
-    invariant every done, earlier in events { asks(whole.events, rules, done, earlier.action) }
+    invariant every done, earlier in events { asks(registry.events, rules, done, earlier.action) }
 
-    events.push(Event { serial: event.serial, action: action_at(whole, rules, index) })
+    events.push(Event { serial: event.serial, action: action_at(registry, rules, index) })
   }
 
-  replayed = registry.replay(events) catch _ { panic("a carried file is there when it's marked") }
-  Part { rules, registry: replayed }
+  replayed = replay(events) catch _ { panic("a carried file is there when it's marked") }
+  Part { rules, followed: replayed }
 }
 
-pub proof fn repairs_give_the_part(whole: Registry, part: Part, mirror: Listing) {
-  spec events = whole.events
-  spec target = Target { whole, followed: part.registry, position: events.size }
+pub proof fn repairs_give_the_part(registry: Registry, part: Part, mirror: Listing) {
+  spec events = registry.events
+  spec target = Target { registry, followed: part.followed, position: events.size }
 
-  require part.is_part_of(whole)
+  require part.is_part_of(registry)
 
   // Applying the list gives exactly the carried part of the current listing.
   claim every id: FileId {
@@ -91,15 +92,15 @@ pub proof fn repairs_give_the_part(whole: Registry, part: Part, mirror: Listing)
 }
 
 pub proof fn repairs_give_a_past_part(
-  whole: Registry,
+  registry: Registry,
   part: Part,
   mirror: Listing,
   position: Size,
 ) {
-  spec events = whole.events
-  spec target = Target { whole, followed: part.registry, position }
+  spec events = registry.events
+  spec target = Target { registry, followed: part.followed, position }
 
-  require part.is_part_of(whole) and position <= events.size
+  require part.is_part_of(registry) and position <= events.size
 
   // Applying the list gives the carried part at the position, but brings back nothing removed.
   claim every id: FileId {

@@ -2,7 +2,7 @@ import ./samples { events_of, rules_of }
 
 fn carried_journal(journal: Str, rules: Str) -> List<Text> {
   part = Part(registry.replay(events_of(journal)), rules_of(rules))
-  part.registry.events.map(event => "{event}")
+  part.followed.events.map(event => "{event}")
 }
 
 test "an event about a file that isn't carried keeps its position, and does nothing" {

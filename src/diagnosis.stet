@@ -141,57 +141,57 @@ pub fn diagnose(registry: Registry, mirror: Listing) -> Diagnosis {
   Diagnosis { verdict, fit: best, faults }
 }
 
-spec fn copies_part_at(whole: Registry, part: Part, mirror: Listing, position: Int) -> Bool {
+spec fn copies_part_at(registry: Registry, part: Part, mirror: Listing, position: Int) -> Bool {
   every id: FileId {
-    mirror.get(id) == carried_at(whole.events, part.rules, position, id)
+    mirror.get(id) == carried_at(registry.events, part.rules, position, id)
   }
 }
 
 // The registry listed the mirror's entry for this file, but the rules leave it out.
-spec fn is_outside(whole: Registry, part: Part, mirror: Listing, id: FileId) -> Bool {
-  ever_agrees(whole.events, mirror, whole.events.size, id)
+spec fn is_outside(registry: Registry, part: Part, mirror: Listing, id: FileId) -> Bool {
+  ever_agrees(registry.events, mirror, registry.events.size, id)
     and mirror.get(id) is some(entry)
     and not part.rules.carries_entry(id, entry)
 }
 
 proof fn never_carried_is_foreign_or_outside(
-  whole: Registry,
+  registry: Registry,
   part: Part,
   mirror: Listing,
   id: FileId,
 ) {
-  spec events = whole.events
+  spec events = registry.events
 
-  require part.is_part_of(whole)
+  require part.is_part_of(registry)
 
-  claim ever_agrees(part.registry.events, mirror, events.size, id)
-    == (ever_agrees(events, mirror, events.size, id) and not is_outside(whole, part, mirror, id))
+  claim ever_agrees(part.followed.events, mirror, events.size, id)
+    == (ever_agrees(events, mirror, events.size, id) and not is_outside(registry, part, mirror, id))
 
   prove mirror.has(id)
-    or agrees(events, mirror, 0, id) and agrees(part.registry.events, mirror, 0, id)
+    or agrees(events, mirror, 0, id) and agrees(part.followed.events, mirror, 0, id)
 }
 
 // An entry that's foreign to the carried part may have been listed by the whole registry.
-fn cause_in(whole: Registry, mirror: Listing, fault: Fault) -> Cause {
-  spec was_listed = ever_agrees(whole.events, mirror, whole.events.size, fault.id)
+fn cause_in(registry: Registry, mirror: Listing, fault: Fault) -> Cause {
+  spec was_listed = ever_agrees(registry.events, mirror, registry.events.size, fault.id)
   claim result == if fault.cause is :foreign and was_listed { :outside } else { fault.cause }
 
   if fault.cause is not :foreign { return fault.cause }
-  spans = whole.spans_of(fault.id, mirror.get(fault.id))
+  spans = registry.spans_of(fault.id, mirror.get(fault.id))
 
-  prove every span in spans { agrees(whole.events, mirror, span.first, fault.id) }
+  prove every span in spans { agrees(registry.events, mirror, span.first, fault.id) }
   if spans.is_empty() { :foreign } else { :outside }
 }
 
 // Judges the mirror against the part that it carries.
-pub fn diagnose_part(whole: Registry, part: Part, mirror: Listing) -> Diagnosis {
-  spec events = whole.events
-  proved require part.is_part_of(whole)
+pub fn diagnose_part(registry: Registry, part: Part, mirror: Listing) -> Diagnosis {
+  spec events = registry.events
+  proved require part.is_part_of(registry)
 
   // A faithful copy of the carried part of any state is never called broken, and anything else is.
   claim (result.verdict is not :broken)
-    == any at in 0..=events.size { copies_part_at(whole, part, mirror, at) }
-  claim (result.verdict is :current) == copies_part_at(whole, part, mirror, events.size)
+    == any at in 0..=events.size { copies_part_at(registry, part, mirror, at) }
+  claim (result.verdict is :current) == copies_part_at(registry, part, mirror, events.size)
 
   // Whatever the rules say, a file whose checksum never appeared in the journal is foreign.
   claim every id, entry in mirror {
@@ -200,7 +200,7 @@ pub fn diagnose_part(whole: Registry, part: Part, mirror: Listing) -> Diagnosis 
   }
 
   // The faults are just the files that differ from the carried part, where that fits best.
-  claim fit.is_best(part.registry, mirror, result.fit)
+  claim fit.is_best(part.followed, mirror, result.fit)
   claim every id: FileId {
     (mirror.get(id) != carried_at(events, part.rules, result.fit.position, id))
       == any fault in result.faults { fault.id == id }
@@ -208,13 +208,13 @@ pub fn diagnose_part(whole: Registry, part: Part, mirror: Listing) -> Diagnosis 
 
   claim every fault in result.faults {
     (fault.cause is :foreign) == not ever_agrees(events, mirror, events.size, fault.id)
-      and (fault.cause is :outside) == is_outside(whole, part, mirror, fault.id)
+      and (fault.cause is :outside) == is_outside(registry, part, mirror, fault.id)
   }
 
-  found = diagnose(part.registry, mirror)
+  found = diagnose(part.followed, mirror)
 
   prove every at in 0..=events.size {
-    is_copy_at(part.registry.events, mirror, at) == copies_part_at(whole, part, mirror, at)
+    is_copy_at(part.followed.events, mirror, at) == copies_part_at(registry, part, mirror, at)
   }
 
   prove every id, entry in mirror {
@@ -224,12 +224,13 @@ pub fn diagnose_part(whole: Registry, part: Part, mirror: Listing) -> Diagnosis 
   }
 
   prove every id: FileId {
-    ever_agrees(part.registry.events, mirror, events.size, id)
-      == (ever_agrees(events, mirror, events.size, id) and not is_outside(whole, part, mirror, id))
+    ever_agrees(part.followed.events, mirror, events.size, id)
+      == (ever_agrees(events, mirror, events.size, id)
+        and not is_outside(registry, part, mirror, id))
   } by {
-    never_carried_is_foreign_or_outside(whole, part, mirror, id)
+    never_carried_is_foreign_or_outside(registry, part, mirror, id)
   }
 
-  faults = found.faults.map(fault => Fault { ..fault, cause: cause_in(whole, mirror, fault) })
+  faults = found.faults.map(fault => Fault { ..fault, cause: cause_in(registry, mirror, fault) })
   Diagnosis { ..found, faults }
 }

@@ -1,7 +1,7 @@
-import ./registry
+import ./registry { replay }
 import ./samples { events_of, listing_of, rules_of }
 
-const history = """
+const six_events = """
   1 publish p 1 a
   2 publish p 2 b
   3 withdraw p 1
@@ -11,7 +11,7 @@ const history = """
   """
 
 fn diagnosis_of(journal: Str, mirror: Str) -> Diagnosis {
-  diagnose(registry.replay(events_of(journal)), listing_of(mirror))
+  diagnose(replay(events_of(journal)), listing_of(mirror))
 }
 
 fn causes(journal: Str, mirror: Str) -> List<Text> {
@@ -20,32 +20,34 @@ fn causes(journal: Str, mirror: Str) -> List<Text> {
 
 test "a copy of a past state is merely behind, even with a file that has since been removed" {
   mirror = each("", "p 1 a", "p 1 a\np 2 b", "p 1 a withdrawn\np 2 b", "p 1 a withdrawn\np 3 c")
-  expect diagnosis_of(history, mirror) is Diagnosis { verdict: :behind, faults: [], .. }
+  expect diagnosis_of(six_events, mirror) is Diagnosis { verdict: :behind, faults: [], .. }
 }
 
 test "a copy of the present is current" {
-  expect diagnosis_of(history, "p 4 d\np 3 c\np 1 a withdrawn").verdict == :current
+  expect diagnosis_of(six_events, "p 4 d\np 3 c\np 1 a withdrawn").verdict == :current
   expect diagnosis_of("", "").verdict == :current
 }
 
 test "a skipped publication, withdrawal or removal leaves a stale file" {
-  expect causes("{history}\n7 publish p 5 e\n8 publish p 6 f", "p 6 f\np 5 e\np 4 d\np 2 b\np 1 a")
-    == ["p 1 stale", "p 2 stale", "p 3 stale"]
+  expect causes(
+    "{six_events}\n7 publish p 5 e\n8 publish p 6 f",
+    "p 6 f\np 5 e\np 4 d\np 2 b\np 1 a",
+  ) == ["p 1 stale", "p 2 stale", "p 3 stale"]
 }
 
 test "an entry that the registry never listed is foreign" {
-  expect causes(history, "p 1 a\np 2 {each("f", "a", "b withdrawn")}") == ["p 2 foreign"]
-  expect causes(each("", history), "q 1 f") == ["q 1 foreign"]
-  expect diagnosis_of(history, "q 1 f").verdict == :broken
+  expect causes(six_events, "p 1 a\np 2 {each("f", "a", "b withdrawn")}") == ["p 2 foreign"]
+  expect causes(each("", six_events), "q 1 f") == ["q 1 foreign"]
+  expect diagnosis_of(six_events, "q 1 f").verdict == :broken
 }
 
 test "an entry from after the mirror's position is ahead" {
-  expect causes(history, "p 4 d\np 2 b\np 1 a") == ["p 4 ahead"]
+  expect causes(six_events, "p 4 d\np 2 b\np 1 a") == ["p 4 ahead"]
 }
 
 fn diagnosis_under(rules: Str, mirror: Str) -> Diagnosis {
-  whole = registry.replay(events_of(history))
-  diagnose_part(whole, Part(whole, rules_of(rules)), listing_of(mirror))
+  registry = replay(events_of(six_events))
+  diagnose_part(registry, Part(registry, rules_of(rules)), listing_of(mirror))
 }
 
 test "a copy of the carried part of a state is behind or current" {

@@ -7,7 +7,7 @@ import ./carried { Part }
 import ./diagnosis { Verdict }
 import ./journal { UpTo, Event }
 import ./listing { Listing }
-import ./registry { Registry }
+import ./registry { Registry, replay }
 import ./report
 import ./rules { Rules }
 import ./words
@@ -40,12 +40,12 @@ Options is cli.Cli {
 type Failure = bad_input(Text) | write_failed(Text)
 
 // Nothing is said about a mirror unless there's a journal to compare it with.
-claim before report.render(_, history, _, _, _, _) { history.events.size > 0 }
+claim before report.render(_, registry, _, _, _, _) { registry.events.size > 0 }
 
 // Nor if a file of rules has none. The part that's judged is always cut from this journal.
-claim before report.render(_, history, _, _, part, _) {
+claim before report.render(_, registry, _, _, part, _) {
   if part is some(carried_part) {
-    not carried_part.rules.is_empty() and carried_part.is_part_of(history)
+    not carried_part.rules.is_empty() and carried_part.is_part_of(registry)
   }
 }
 
@@ -93,20 +93,20 @@ fn read_lines(
 }
 
 fn read_journal(file: cli.File) -> Registry {
-  claim every registry.replay(_) returned replayed { succeeds == (replayed.events.size > 0) }
+  claim every replay(_) returned replayed { succeeds == (replayed.events.size > 0) }
 
   var events = List<Event>()
   read_lines(file.path(), (_, line) => journal.add_line(edit events, line))
-  history = registry.replay(events) catch e {
+  registry = replay(events) catch e {
     fail Failure.bad_input("{file}: `{e.event}` names a file that was removed or never published")
   }
 
   // A failed export looks like this, and would have every file in the mirror deleted.
-  if history.events.is_empty() {
+  if registry.events.is_empty() {
     fail Failure.bad_input("{file}: the journal has no events, so there's nothing to compare with")
   }
 
-  history
+  registry
 }
 
 fn read_listing(path: Path?) -> Listing {
@@ -122,9 +122,9 @@ fn read_rules(file: cli.File) -> Rules {
   parsed
 }
 
-fn locate_up_to(history: Registry, given: WholeNumber) -> UpTo {
+fn locate_up_to(registry: Registry, given: WholeNumber) -> UpTo {
   if given.to_int() is some(serial)
-      and journal.locate_serial(history.events, serial) is some(up_to) {
+      and journal.locate_serial(registry.events, serial) is some(up_to) {
     return up_to
   }
 
@@ -147,17 +147,17 @@ fn print(output: Str, warnings: Str) {
 }
 
 fn run(options: Options) -> u8 {
-  history = read_journal(options.journal)
-  up_to = options.up_to.map(given => locate_up_to(history, given))
+  registry = read_journal(options.journal)
+  up_to = options.up_to.map(given => locate_up_to(registry, given))
   mirror = read_listing(options.listing.path())
-  part = options.carries.map(file => Part(history, read_rules(file)))
+  part = options.carries.map(file => Part(registry, read_rules(file)))
   found = match part {
-    some(carried_part) => diagnosis.diagnose_part(history, carried_part, mirror)
-    none => diagnosis.diagnose(history, mirror)
+    some(carried_part) => diagnosis.diagnose_part(registry, carried_part, mirror)
+    none => diagnosis.diagnose(registry, mirror)
   }
 
-  output = report.render(options.show, history, mirror, found, part, up_to)
-  print(output, report.warnings(options.show, history, mirror, part, up_to))
+  output = report.render(options.show, registry, mirror, found, part, up_to)
+  print(output, report.warnings(options.show, registry, mirror, part, up_to))
   exit_code(found.verdict)
 }
 

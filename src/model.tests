@@ -3,7 +3,7 @@
 import ./carried { Part }
 import ./diagnosis
 import ./journal { locate_serial }
-import ./registry
+import ./registry { replay }
 import ./report
 import ./samples { events_of, listing_of, rules_of }
 import ./skips
@@ -76,7 +76,7 @@ type World {
   actions: List<Text>,  // what each step asks of the mirror, which is "" if it asks nothing
   serials: List<Int>,
   states: List<State>,  // just the part that the mirror carries
-  whole_states: List<State> = [Map()],
+  registry_states: List<State> = [Map()],
   rules: List<Rule> = [],
   up_to: Int? = none,                      // the serial that the repairs aim at
   touching: Map<Text, List<Int>> = Map(),  // for each file, the positions of the events about it
@@ -91,7 +91,7 @@ fn World.new(history: History) -> World {
     world.steps.push(step)
     world.actions.push(step.line())
     world.states.push(state)
-    world.whole_states.push(state)
+    world.registry_states.push(state)
   }
 
   for file in all_files() {
@@ -174,7 +174,7 @@ fn World.carrying(history: History, rules: RuleList) -> World {
     } else if rules.has(:drop_withdrawn) and verb == "withdraw" {
       world.actions[index] = "remove {file}"
     } else if rules.has(:drop_withdrawn) and verb == "restore" {
-      world.actions[index] = "publish {file} {world.whole_states[index + 1][file]}"
+      world.actions[index] = "publish {file} {world.registry_states[index + 1][file]}"
     }
   }
 
@@ -205,15 +205,23 @@ fn output_of(
   rules: Str,
   up_to: Int? = none,
 ) -> Text {
-  history = registry.replay(events_of(journal))
+  registry = replay(events_of(journal))
   mirror = listing_of(as_listing(state))
-  given = up_to.map(serial => locate_serial(history.events, serial) else panic("it's past the end"))
+  given =
+    up_to.map(serial => locate_serial(registry.events, serial) else panic("it's past the end"))
   if rules.is_empty() {
-    return report.render(view, history, mirror, diagnosis.diagnose(history, mirror), up_to: given)
+    return report.render(view, registry, mirror, diagnosis.diagnose(registry, mirror), up_to: given)
   }
 
-  part = Part(history, rules_of(rules))
-  report.render(view, history, mirror, diagnosis.diagnose_part(history, part, mirror), part, given)
+  part = Part(registry, rules_of(rules))
+  report.render(
+    view,
+    registry,
+    mirror,
+    diagnosis.diagnose_part(registry, part, mirror),
+    part,
+    given,
+  )
 }
 
 fn World.output(self, view: report.View, state: State) -> Text {
@@ -252,7 +260,7 @@ fn World.correct_at(self, mirror: State, file: Str) -> List<Int> {
 
 // The positions at which the registry had what the mirror has, whether it's carried or not.
 fn World.listed_at(self, mirror: State, file: Str) -> List<Int> {
-  @positions().filter(at => @whole_states[at].get(file) == mirror.get(file))
+  @positions().filter(at => @registry_states[at].get(file) == mirror.get(file))
 }
 
 // "stale", "ahead", "outside" or "foreign", or none if the file is right at the position.
@@ -283,7 +291,7 @@ fn World.spans_line(self, mirror: State, file: Str) -> Text {
 }
 
 fn World.foreign_line(self, mirror: State, file: Str) -> Text {
-  owners = @whole_states.flat_map(
+  owners = @registry_states.flat_map(
     state => all_files().filter(other => checksum_in(state, other) == checksum_in(mirror, file))
   )
   reason: Text = match owners.first() {
@@ -308,8 +316,8 @@ fn World.aim(self) -> State {
 
 // The registry has been without the file since it last listed it with this checksum.
 fn World.has_removed(self, file: Str, checksum: Str) -> Bool {
-  last = @whole_states.find_last_where(state => checksum_in(state, file) == checksum)
-  @whole_states[last else panic("it was never listed")..].any(state => not state.has(file))
+  last = @registry_states.find_last_where(state => checksum_in(state, file) == checksum)
+  @registry_states[last else panic("it was never listed")..].any(state => not state.has(file))
 }
 
 // What was removed is never brought back, but a mirror that still has it may keep it.
@@ -343,7 +351,7 @@ fn World.repairs(self, mirror: State) -> List<Text> {
 // What has become of each entry that the repairs aim at, if that's a reason not to serve it.
 fn World.since_lines(self, mirror: State) -> List<Text> {
   if @up_to is none { return [] }
-  current = @whole_states[@head()]
+  current = @registry_states[@head()]
   var lines = List<Text>()
   for file in all_files() {
     entry = @aim().get(file) else continue
@@ -397,14 +405,14 @@ fn World.lag_line(self, mirror: State, position: Int) -> Text {
 }
 
 fn World.carries_line(self) -> Text {
-  all = @whole_states[@head()].size.with_noun("file", "files")
+  all = @registry_states[@head()].size.with_noun("file", "files")
   "Carries: {@states[@head()].size} of the registry's {all}."
 }
 
 fn World.unmatched_lines(self) -> List<Text> {
   var lines = List<Text>()
   for index, rule in @rules {
-    is_matched = @whole_states.any(state => state.any((file, _) => rule.matches(file)))
+    is_matched = @registry_states.any(state => state.any((file, _) => rule.matches(file)))
     if rule is :filter(_, _, _) and not is_matched { lines.push("line {index + 1}: {rule.line()}") }
   }
 
@@ -644,9 +652,7 @@ test "only events that were skipped are blamed" (history: History, from: u8, len
   }
 
   // The mirror applies one more event, since a gap at the very end would only be lag.
-  longer = registry.replay(
-    events_of("{world.journal()}{world.serials[world.head()] + 1} publish last 1 f")
-  )
+  longer = replay(events_of("{world.journal()}{world.serials[world.head()] + 1} publish last 1 f"))
   runs = skips.find(longer, listing_of("{as_listing(mirror)}last 1 f"), longer.head()).runs
   expect runs.all(run => run.all(position => first <= position <= last))
   expect runs.size <= 1
@@ -820,7 +826,7 @@ test "the printed repairs leave only what was listed at the serial, and restore 
   damage: List<Step>,
 ) {
   plain = world_of(history, rules)
-  current = plain.whole_states[plain.head()]
+  current = plain.registry_states[plain.head()]
   for serial in plain.up_to_choices() {
     world = World { ..plain, up_to: serial }
     before = world.damaged(stop, damage)
@@ -842,7 +848,7 @@ test "the report names each file that its repairs leave out, or leave against th
   damage: List<Step>,
 ) {
   plain = world_of(history, rules)
-  current = plain.whole_states[plain.head()]
+  current = plain.registry_states[plain.head()]
   before = plain.damaged(stop, damage)
   for serial in plain.up_to_choices() {
     world = World { ..plain, up_to: serial }

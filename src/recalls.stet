@@ -21,31 +21,30 @@ spec fn first_reason(events: [Event], mirror: Listing, id: FileId, listed: Entry
 }
 
 fn reason_for(target: Target, mirror: Listing, id: FileId, listed: Entry) -> Reason? {
-  spec events = target.whole.events
+  spec events = target.registry.events
 
   proved require entry_at(events, target.position, id) == listed
   claim result == first_reason(events, mirror, id, listed)
 
   proof journal.listed_is_kept_unless_removed(events, id, listed.checksum, target.position)
 
-  whole = target.whole
-  match whole.past_entry(whole.head(), id) {
+  match target.registry.past_entry(target.registry.head(), id) {
     some(current) if current.checksum == listed.checksum => {
       if current.is_withdrawn and not listed.is_withdrawn { :withdrawn } else { none }
     }
-    some(current) if whole.may_fetch(id, listed.checksum) => :replaced(current.checksum)
+    some(current) if target.registry.may_fetch(id, listed.checksum) => :replaced(current.checksum)
     else => if mirror.get(id) == listed { :removed_but_kept } else { :removed_and_left_out }
   }
 }
 
 spec fn is_due(target: Target, mirror: Listing, recall: Recall) -> Bool {
   entry_at(target.followed.events, target.position, recall.id) == recall.entry
-    and first_reason(target.whole.events, mirror, recall.id, recall.entry) == recall.reason
+    and first_reason(target.registry.events, mirror, recall.id, recall.entry) == recall.reason
 }
 
 pub fn find(target: Target, mirror: Listing) -> List<Recall> {
   require target.position <= target.followed.head()
-  proved require target.is_within_whole()
+  proved require target.is_within_registry()
 
   // Each entry that has a reason is there once, and no other is.
   claim every recall: Recall { result.has(recall) == is_due(target, mirror, recall) }
@@ -69,10 +68,10 @@ pub fn find(target: Target, mirror: Listing) -> List<Recall> {
 }
 
 pub proof fn no_risk_goes_unnamed(target: Target, mirror: Listing, id: FileId) {
-  spec events = target.whole.events
+  spec events = target.registry.events
   spec aimed_at = entry_at(target.followed.events, target.position, id)
 
-  require target.position <= target.followed.head() and target.is_within_whole()
+  require target.position <= target.followed.head() and target.is_within_registry()
 
   // A file that the repairs leave on the mirror is named, unless the registry still lists that
   // checksum. So is one that's left unmarked, though the registry has withdrawn it.

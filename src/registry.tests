@@ -1,8 +1,8 @@
 import ./samples { events_of, file }
 
 fn current(journal: Str, package: Str, name: Str) -> Entry? {
-  history = replay(events_of(journal))
-  history.past_entry(history.head(), file(package, name))
+  registry = replay(events_of(journal))
+  registry.past_entry(registry.head(), file(package, name))
 }
 
 const published = "1 publish pad 1 aa\n2 publish pad 2 bb\n3 publish pad2 1 cc\n"
@@ -42,7 +42,7 @@ test "a file that isn't there can't be restored or withdrawn" {
 }
 
 test "an entry has a span for each time that it was correct" {
-  history = replay(events_of("""
+  registry = replay(events_of("""
     1 publish pad 2 bb
     2 publish pad 1 aa
     3 restore pad 1
@@ -51,12 +51,12 @@ test "an entry has a span for each time that it was correct" {
     6 remove-package pad
     """))
   id = file("pad", "1")
-  expect history.spans_of(id, Entry { checksum: "aa" })
+  expect registry.spans_of(id, Entry { checksum: "aa" })
     == [Span { first: 2, last: 3 }, Span { first: 5, last: 5 }]
-  expect history.spans_of(id, Entry { checksum: "aa", is_withdrawn: true })
+  expect registry.spans_of(id, Entry { checksum: "aa", is_withdrawn: true })
     == [Span { first: 4, last: 4 }]
-  expect history.spans_of(id, none) == [Span { first: 0, last: 1 }, Span { first: 6, last: 6 }]
-  expect history.spans_of(each(id, file("zip", "1")), Entry { checksum: "bb" }).is_empty()
+  expect registry.spans_of(id, none) == [Span { first: 0, last: 1 }, Span { first: 6, last: 6 }]
+  expect registry.spans_of(each(id, file("zip", "1")), Entry { checksum: "bb" }).is_empty()
 }
 
 test "a checksum may be fetched unless its file was removed since it was last published" {
@@ -72,6 +72,6 @@ test "a checksum may be fetched unless its file was removed since it was last pu
     ("4 REMOVAL\n5 publish pad 1 aa\n6 publish pad 1 dd", true),
     ("4 REMOVAL\n5 publish pad 1 aa\n6 REMOVAL", false),
   )
-  history = replay(events_of(published + later.replace("REMOVAL", removal)))
-  expect history.may_fetch(file("pad", "1"), "aa") == expected
+  registry = replay(events_of(published + later.replace("REMOVAL", removal)))
+  expect registry.may_fetch(file("pad", "1"), "aa") == expected
 }

@@ -7,15 +7,15 @@ import ./registry { Registry }
 pub type Step = delete | fetch(Entry) | withdraw | restore
 pub data Repair { id: FileId, step: Step }
 
-// The repairs aim at what `followed` listed at the position. That's `whole` or its carried part.
-// Only `whole` says what was removed, since a part's journal may give a withdrawal as a removal.
-pub data Target { whole: read Registry, followed: read Registry, position: Size }
+// The repairs aim at what `followed` listed at the position. That's `registry` or its carried part.
+// Only `registry` says what was removed, since a part's journal may give a withdrawal as a removal.
+pub data Target { registry: read Registry, followed: read Registry, position: Size }
 
-// At the position, `followed` lists nothing that `whole` doesn't.
-pub spec fn Target.is_within_whole(self) -> Bool {
-  @followed.events.size == @whole.events.size and every id: FileId {
+// At the position, `followed` lists nothing that `registry` doesn't.
+pub spec fn Target.is_within_registry(self) -> Bool {
+  @followed.events.size == @registry.events.size and every id: FileId {
     listed = entry_at(@followed.events, @position, id)
-    listed is none or listed == entry_at(@whole.events, @position, id)
+    listed is none or listed == entry_at(@registry.events, @position, id)
   }
 }
 
@@ -60,22 +60,22 @@ pub spec fn unless_removed(events: [Event], id: FileId, entry: Entry?) -> Entry?
 // getting there would bring back what the registry has removed since.
 spec fn goal(target: Target, mirror: Listing, id: FileId) -> Entry? {
   listed = entry_at(target.followed.events, target.position, id)
-  if mirror.get(id) == listed { listed } else { unless_removed(target.whole.events, id, listed) }
+  if mirror.get(id) == listed { listed } else { unless_removed(target.registry.events, id, listed) }
 }
 
 // What takes the place of a mirror's wrong or missing entry.
 fn replacement(target: Target, id: FileId) -> Entry? {
-  spec events = target.whole.events
+  spec events = target.registry.events
 
-  proved require target.is_within_whole()
+  proved require target.is_within_registry()
   claim result == unless_removed(events, id, entry_at(target.followed.events, target.position, id))
 
   listed = try target.followed.past_entry(target.position, id)
 
   proof journal.listed_is_kept_unless_removed(events, id, listed.checksum, target.position)
 
-  is_current = target.position == target.whole.head()
-  if is_current or target.whole.may_fetch(id, listed.checksum) { listed } else { none }
+  is_current = target.position == target.registry.head()
+  if is_current or target.registry.may_fetch(id, listed.checksum) { listed } else { none }
 }
 
 spec fn differs(target: Target, mirror: Listing, id: FileId) -> Bool {
@@ -84,7 +84,7 @@ spec fn differs(target: Target, mirror: Listing, id: FileId) -> Bool {
 
 // Deletions come first, since a file that shouldn't be served does the most harm.
 fn files_that_differ(target: Target, mirror: Listing) -> List<FileId> {
-  proved require target.is_within_whole()
+  proved require target.is_within_registry()
   claim every id: FileId { result.has(id) == differs(target, mirror, id) }
   claim result.all_distinct(id => id)
 
@@ -115,14 +115,14 @@ pub fn plan(target: Target, mirror: Listing) -> List<Repair> {
   spec events = target.followed.events
 
   require target.position <= target.followed.head()
-  proved require target.is_within_whole()
+  proved require target.is_within_registry()
 
   claim every id: FileId { repaired(mirror, result, id) == goal(target, mirror, id) }
 
   // The mirror is left with nothing that the registry didn't list at the position.
   claim every id: FileId {
     after = repaired(mirror, result, id)
-    after is none or after == entry_at(target.whole.events, target.position, id)
+    after is none or after == entry_at(target.registry.events, target.position, id)
   }
 
   // At the journal's end, applying the list gives exactly the current listing.
@@ -140,7 +140,7 @@ pub fn plan(target: Target, mirror: Listing) -> List<Repair> {
 
   // All that's ever done with a removed file is to delete it, whatever the position.
   claim every repair in result {
-    if stays_removed(target.whole.events, repair.id) { repair.step is :delete }
+    if stays_removed(target.registry.events, repair.id) { repair.step is :delete }
   }
 
   // So it is with any other that the mirror shouldn't have, such as one that isn't carried.
@@ -149,12 +149,12 @@ pub fn plan(target: Target, mirror: Listing) -> List<Repair> {
   }
 
   prove every id: FileId {
-    if entry_at(target.whole.events, events.size, id) is some(entry) {
-      not copy_stays_removed(target.whole.events, id, entry.checksum)
+    if entry_at(target.registry.events, events.size, id) is some(entry) {
+      not copy_stays_removed(target.registry.events, id, entry.checksum)
     }
   } by {
-    if entry_at(target.whole.events, events.size, id) is some(listed) {
-      journal.kept_was_not_removed(target.whole.events, id, listed.checksum, events.size)
+    if entry_at(target.registry.events, events.size, id) is some(listed) {
+      journal.kept_was_not_removed(target.registry.events, id, listed.checksum, events.size)
     }
   }
 

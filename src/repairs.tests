@@ -1,9 +1,9 @@
-import ./registry
+import ./registry { replay }
 import ./samples { events_of, listing_of }
 
 fn repair_lines(journal: Str, mirror: Str, position: Size? = none) -> List<Text> {
-  whole = registry.replay(events_of(journal))
-  target = Target { whole, followed: whole, position: position else whole.head() }
+  registry = replay(events_of(journal))
+  target = Target { registry, followed: registry, position: position else registry.head() }
   plan(target, listing_of(mirror)).map(repair => "{repair}")
 }
 

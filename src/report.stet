@@ -53,12 +53,12 @@ pub fn warnings(
 }
 
 // What the mirror is meant to copy.
-fn followed(registry: Registry, part: Part?) -> read Registry { part?.registry else registry }
+fn followed(registry: Registry, part: Part?) -> read Registry { part?.followed else registry }
 
 fn repairs_to(position: Size, registry: Registry, mirror: Listing, part: Part?) -> List<Repair> {
   proved require if part is some(carried_part) { carried_part.is_part_of(registry) }
 
-  repairs.plan(Target { whole: registry, followed: followed(registry, part), position }, mirror)
+  repairs.plan(Target { registry, followed: followed(registry, part), position }, mirror)
 }
 
 fn full(registry: Registry, mirror: Listing, found: Diagnosis, part: Part?, up_to: UpTo?) -> Text {
@@ -167,7 +167,7 @@ fn lag_line(registry: Registry, found: Diagnosis, plan: [Repair]) -> Text {
 
 fn carries_line(registry: Registry, part: Part) -> Text {
   all = registry.file_count().with_noun("file", "files")
-  "Carries: {part.registry.file_count().with_commas()} of the registry's {all}."
+  "Carries: {part.followed.file_count().with_commas()} of the registry's {all}."
 }
 
 fn unmatched_section(registry: Registry, part: Part?) -> Text {
@@ -251,7 +251,7 @@ fn recalls_section(registry: Registry, mirror: Listing, part: Part?, up_to: UpTo
   proved require if part is some(carried_part) { carried_part.is_part_of(registry) }
 
   given = up_to else return ""
-  target = Target { whole: registry, followed: followed(registry, part), position: given.position }
+  target = Target { registry, followed: followed(registry, part), position: given.position }
   lines = recalls.find(target, mirror)
     .map(recall => "{recall.id} {recall.entry}: {why_recalled(recall.reason)}")
   section("Removed, replaced or withdrawn since {given.serial}", lines)

@@ -1,12 +1,12 @@
 import ./diagnosis
-import ./registry
+import ./registry { replay }
 import ./samples { events_of, listing_of }
 
 // The lines under a title, in the report on these inputs.
 fn lines_under(title: Str, journal: Str, listing: Str) -> List<Text> {
-  history = registry.replay(events_of(journal))
+  registry = replay(events_of(journal))
   mirror = listing_of(listing)
-  text = render(:report, history, mirror, diagnosis.diagnose(history, mirror))
+  text = render(:report, registry, mirror, diagnosis.diagnose(registry, mirror))
   paragraph = text.split_text("\n\n").first_where(part => part.starts_with("{title}:\n"))
   (paragraph else return []).lines()[1..].map(line => line.trim_prefix("  "))
 }

@@ -1,12 +1,12 @@
-import ./registry
+import ./registry { replay }
 import ./samples { events_of, listing_of }
 
 // Numbers the actions from 1, and finds what a mirror skipped, if it's `lag` events from the last.
 fn skips_at(actions: Str, mirror: Str, lag: Size = 0) -> Skips {
   var journal = ""
   for index, action in actions.split(',').list() { journal.add("{index + 1} {action}\n") }
-  history = registry.replay(events_of(journal))
-  find(history, listing_of(mirror), history.head() - lag)
+  registry = replay(events_of(journal))
+  find(registry, listing_of(mirror), registry.head() - lag)
 }
 
 // The same, for a mirror with one more file, which shows that it went past all of the actions.
