@@ -74,6 +74,7 @@ fn replacement(target: Target, id: FileId) -> Entry? {
 
   proof journal.listed_is_kept_unless_removed(events, id, listed.checksum, target.position)
 
+  // What's listed now can't be removed, so the usual case saves a second lookup of each file.
   is_current = target.position == target.registry.head()
   if is_current or target.registry.may_fetch(id, listed.checksum) { listed } else { none }
 }

@@ -120,7 +120,8 @@ pub fn find(registry: Registry, mirror: Listing, position: Size) -> Skips {
   missed = blame.plainly_missed(registry, mirror)
 
   // A run that began before `needed_since[at]` can't take in `at`, as the mirror applied something
-  // between those.
+  // between those. It takes two missed events to split a run, so with fewer it saves time not to
+  // look at every entry of the mirror.
   var needed_since = List<Size>.filled(registry.head() + 1, 0)
   if missed.size > 1 {
     for span in blame.needed_spans(registry, mirror) { needed_since[span.last] = span.first }

@@ -1,4 +1,5 @@
-// What the journal and the listing have in common: each line is a list of words.
+// What the journal, the listing and the rules have in common: each line is a list of words. The
+// first two also spell checksums alike.
 
 pub table Problem | message: Str {
   not_utf8        | "the line isn't UTF-8"
