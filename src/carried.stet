@@ -1,6 +1,6 @@
 // The part of the registry that a mirror carries. It has a journal of its own, with the same
 // positions as the whole one, so the mirror can be judged against it like any other.
-import ./journal { Action, Event, entry_at, stays_removed }
+import ./journal { Action, Event, entry_at }
 import ./listing { Entry, FileId, Listing }
 import ./registry { Registry, replay }
 import ./repairs { Target, repaired }
@@ -83,11 +83,6 @@ pub proof fn repairs_give_the_part(registry: Registry, part: Part, mirror: Listi
   claim every id: FileId {
     repaired(mirror, repairs.plan(target, mirror), id)
       == carried_at(events, part.rules, events.size, id)
-  }
-
-  // All that's ever done with a file that the registry removed is to delete it.
-  claim every repair in repairs.plan(target, mirror) {
-    if stays_removed(events, repair.id) { repair.step is :delete }
   }
 }
 

@@ -58,80 +58,6 @@ pub fn Action.names(self, id: FileId) -> Bool {
   }
 }
 
-spec fn removes(event: Event, id: FileId) -> Bool {
-  event.action == :remove(id) or event.action == :remove_package(id.package)
-}
-
-spec fn publishes(event: Event, id: FileId) -> Bool {
-  event.action is :publish(file, _) and file == id
-}
-
-// The file or its package was removed, and the file hasn't been published since.
-pub spec fn stays_removed(events: [Event], id: FileId) -> Bool {
-  any index in 0..events.size {
-    removes(events[index], id)
-      and every later in index + 1..events.size { not publishes(events[later], id) }
-  }
-}
-
-pub proof fn removed_is_absent(events: [Event], id: FileId) {
-  claim if stays_removed(events, id) { entry_at(events, events.size, id) is none }
-}
-
-// The file or its package was removed, and the file hasn't been published with this checksum since.
-// So a name that's used again doesn't bring back what it held before.
-pub spec fn copy_stays_removed(events: [Event], id: FileId, checksum: Text) -> Bool {
-  any index in 0..events.size {
-    removes(events[index], id)
-      and every later in index + 1..events.size { events[later].action != :publish(id, checksum) }
-  }
-}
-
-// The file had this checksum at `since`, and has been listed from then until `until`.
-pub spec fn is_kept(events: [Event], id: FileId, checksum: Text, since: Int, until: Int) -> Bool {
-  entry_at(events, since, id)?.checksum == checksum
-    and every at in since..=until { entry_at(events, at, id) is not none }
-}
-
-pub proof fn kept_was_not_removed(events: [Event], id: FileId, checksum: Text, since: Int) {
-  claim if is_kept(events, id, checksum, since, events.size) {
-    not copy_stays_removed(events, id, checksum)
-  }
-}
-
-pub proof fn listed_is_kept_or_removed(
-  events: [Event],
-  id: FileId,
-  checksum: Text,
-  position: Int,
-  until: Int,
-) {
-  require 0 <= position <= until <= events.size
-  require entry_at(events, position, id)?.checksum == checksum
-
-  claim copy_stays_removed(events[..until], id, checksum)
-    or any since in 0..=until { is_kept(events, id, checksum, since, until) }
-
-  // Unless the last event settles it, it's as it was before that event.
-  if entry_at(events, until, id)?.checksum != checksum and not removes(events[until - 1], id) {
-    listed_is_kept_or_removed(events, id, checksum, position, until - 1)
-  }
-}
-
-pub proof fn listed_is_kept_unless_removed(
-  events: [Event],
-  id: FileId,
-  checksum: Text,
-  position: Int,
-) {
-  require entry_at(events, position, id)?.checksum == checksum
-
-  claim copy_stays_removed(events, id, checksum)
-    != any since in 0..=events.size { is_kept(events, id, checksum, since, events.size) }
-
-  listed_is_kept_or_removed(events, id, checksum, position, events.size)
-}
-
 pub spec fn has_checksum(events: [Event], checksum: Str) -> Bool {
   any event in events {
     event.action is :publish(_, published) and published == checksum

@@ -1,7 +1,7 @@
 // The entries that the repairs aim at, but that the registry has since taken back.
-import ./journal { Event, copy_stays_removed, entry_at }
+import ./journal { Event, entry_at }
 import ./listing { Entry, FileId, Listing }
-import ./registry { Registry }
+import ./removal { checksum_stays_removed, stays_removed }
 import ./repairs { Target, repaired }
 
 pub type Reason = removed_but_kept | removed_and_left_out | replaced(checksum: Text) | withdrawn
@@ -11,7 +11,7 @@ pub data Recall { id: FileId, entry: Entry, reason: Reason }
 
 // The first reason that applies to an entry that the registry once listed.
 spec fn first_reason(events: [Event], mirror: Listing, id: FileId, listed: Entry) -> Reason? {
-  if copy_stays_removed(events, id, listed.checksum) {
+  if checksum_stays_removed(events, id, listed.checksum) {
     return if mirror.get(id) == listed { :removed_but_kept } else { :removed_and_left_out }
   }
 
@@ -26,15 +26,21 @@ fn reason_for(target: Target, mirror: Listing, id: FileId, listed: Entry) -> Rea
   proved require entry_at(events, target.position, id) == listed
   claim result == first_reason(events, mirror, id, listed)
 
-  proof journal.listed_is_kept_unless_removed(events, id, listed.checksum, target.position)
+  proof removal.current_entry_decides(events, id, listed.checksum, target.position)
 
-  match target.registry.past_entry(target.registry.head(), id) {
-    some(current) if current.checksum == listed.checksum => {
-      if current.is_withdrawn and not listed.is_withdrawn { :withdrawn } else { none }
-    }
-    some(current) if target.registry.may_fetch(id, listed.checksum) => :replaced(current.checksum)
-    else => if mirror.get(id) == listed { :removed_but_kept } else { :removed_and_left_out }
+  registry = target.registry
+  current = registry.past_entry(registry.head(), id) else return removed_reason(mirror, id, listed)
+  if current.checksum == listed.checksum {
+    return if current.is_withdrawn and not listed.is_withdrawn { :withdrawn } else { none }
   }
+
+  // The name has another checksum now, which may have come after a removal.
+  if stays_removed(registry, id, listed.checksum) { return removed_reason(mirror, id, listed) }
+  :replaced(current.checksum)
+}
+
+fn removed_reason(mirror: Listing, id: FileId, listed: Entry) -> Reason {
+  if mirror.get(id) == listed { :removed_but_kept } else { :removed_and_left_out }
 }
 
 spec fn is_due(target: Target, mirror: Listing, recall: Recall) -> Bool {
@@ -89,7 +95,7 @@ pub proof fn no_risk_goes_unnamed(target: Target, mirror: Listing, id: FileId) {
   }
 
   if aimed_at is some(entry) {
-    journal.listed_is_kept_unless_removed(events, id, entry.checksum, target.position)
+    removal.current_entry_decides(events, id, entry.checksum, target.position)
     if first_reason(events, mirror, id, entry) is some(reason) {
       prove is_due(target, mirror, Recall { id, entry, reason })
     }

@@ -161,15 +161,6 @@ pub fn Registry.past_entry(self, position: Size, id: FileId) -> Entry? {
   (try @timelines.get(id)).past_entry(position)
 }
 
-// Whether a mirror may be told to fetch the file with this checksum. One that a later publication
-// replaced may be, but not one that was removed.
-pub fn Registry.may_fetch(self, id: FileId, checksum: Text) -> Bool {
-  claim result
-    == any since in 0..=@events.size { journal.is_kept(@events, id, checksum, since, @events.size) }
-
-  @timelines.get(id) is some(timeline) and not timeline.has_lost(checksum)
-}
-
 // The spans have each position at which the registry listed `entry` for the file, and no others.
 pub spec fn are_spans_of(events: [Event], id: FileId, entry: Entry?, spans: [Span]) -> Bool {
   are_apart(spans)

@@ -58,20 +58,3 @@ test "an entry has a span for each time that it was correct" {
   expect registry.spans_of(id, none) == [Span { first: 0, last: 1 }, Span { first: 6, last: 6 }]
   expect registry.spans_of(each(id, file("zip", "1")), Entry { checksum: "bb" }).is_empty()
 }
-
-test "a checksum may be fetched unless its file was removed since it was last published" {
-  removal = each("remove pad 1", "remove-package pad")
-  (later, expected) = each(
-    ("4 withdraw pad 1", true),
-    ("4 publish pad 1 dd", true),
-    ("4 remove pad 2\n5 remove-package pad2", true),
-    ("4 REMOVAL", false),
-    ("4 REMOVAL\n5 publish pad 1 dd", false),
-    ("4 publish pad 1 dd\n5 REMOVAL\n6 publish pad 1 dd", false),
-    ("4 REMOVAL\n5 publish pad 1 aa", true),
-    ("4 REMOVAL\n5 publish pad 1 aa\n6 publish pad 1 dd", true),
-    ("4 REMOVAL\n5 publish pad 1 aa\n6 REMOVAL", false),
-  )
-  registry = replay(events_of(published + later.replace("REMOVAL", removal)))
-  expect registry.may_fetch(file("pad", "1"), "aa") == expected
-}

@@ -1,8 +1,9 @@
 // The steps that bring a mirror to the registry's listing at a position. They go straight there and
 // don't replay events, so a file that was published and then removed is never fetched on the way.
-import ./journal { Event, copy_stays_removed, entry_at, stays_removed }
+import ./journal { Event, entry_at }
 import ./listing { Entry, FileId, Listing }
 import ./registry { Registry }
+import ./removal { checksum_stays_removed, file_stays_removed, stays_removed }
 
 pub type Step = delete | fetch(Entry) | withdraw | restore
 pub data Repair { id: FileId, step: Step }
@@ -53,7 +54,7 @@ fn step_between(held: Entry?, after: Entry?) -> Step {
 }
 
 pub spec fn unless_removed(events: [Event], id: FileId, entry: Entry?) -> Entry? {
-  if copy_stays_removed(events, id, (try entry).checksum) { none } else { entry }
+  if checksum_stays_removed(events, id, (try entry).checksum) { none } else { entry }
 }
 
 // What the repairs leave a mirror with for a file. That's what was listed at the position, unless
@@ -72,11 +73,11 @@ fn replacement(target: Target, id: FileId) -> Entry? {
 
   listed = try target.followed.past_entry(target.position, id)
 
-  proof journal.listed_is_kept_unless_removed(events, id, listed.checksum, target.position)
+  proof removal.current_entry_decides(events, id, listed.checksum, target.position)
 
-  // What's listed now can't be removed, so the usual case saves a second lookup of each file.
-  is_current = target.position == target.registry.head()
-  if is_current or target.registry.may_fetch(id, listed.checksum) { listed } else { none }
+  // What's listed now doesn't stay removed. That's the usual case, so this saves a lookup.
+  if target.position == target.registry.head() { return listed }
+  if stays_removed(target.registry, id, listed.checksum) { none } else { listed }
 }
 
 spec fn differs(target: Target, mirror: Listing, id: FileId) -> Bool {
@@ -141,7 +142,7 @@ pub fn plan(target: Target, mirror: Listing) -> List<Repair> {
 
   // All that's ever done with a removed file is to delete it, whatever the position.
   claim every repair in result {
-    if stays_removed(target.registry.events, repair.id) { repair.step is :delete }
+    if file_stays_removed(target.registry.events, repair.id) { repair.step is :delete }
   }
 
   // So it is with any other that the mirror shouldn't have, such as one that isn't carried.
@@ -151,11 +152,11 @@ pub fn plan(target: Target, mirror: Listing) -> List<Repair> {
 
   prove every id: FileId {
     if entry_at(target.registry.events, events.size, id) is some(entry) {
-      not copy_stays_removed(target.registry.events, id, entry.checksum)
+      not checksum_stays_removed(target.registry.events, id, entry.checksum)
     }
   } by {
     if entry_at(target.registry.events, events.size, id) is some(listed) {
-      journal.kept_was_not_removed(target.registry.events, id, listed.checksum, events.size)
+      removal.current_entry_decides(target.registry.events, id, listed.checksum, events.size)
     }
   }
 

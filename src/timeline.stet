@@ -60,36 +60,6 @@ pub fn Timeline.past_entry(self, position: Int) -> Entry? {
   (try @changes[..done].last()).entry
 }
 
-// Whether the file has been absent since it last had this checksum, or never had it.
-pub fn Timeline.has_lost(self, checksum: Str) -> Bool {
-  claim result != any since in 0..=@end() {
-    entry_in(@changes, since)?.checksum == checksum
-      and every at in since..=@end() { entry_in(@changes, at) is not none }
-  }
-
-  prove every change in @changes { entry_in(@changes, change.position) == change.entry }
-
-  for index, change in reverse @changes {
-    invariant every at: Int {
-      if index < @changes.size and at >= @changes[index].position {
-        entry_in(@changes, at) is some(later) and later.checksum != checksum
-      }
-    }
-
-    prove every at: Int {
-      if at >= change.position
-          and (index + 1 == @changes.size or at < @changes[index + 1].position) {
-        entry_in(@changes, at) == change.entry
-      }
-    }
-
-    entry = change.entry else return true
-    if entry.checksum == checksum { return false }
-  }
-
-  true
-}
-
 // The positions up to `head` at which the file's entry was `wanted`, in order. There can be several
 // spans, as when a file is withdrawn and then restored.
 pub fn Timeline.spans_of(self, wanted: Entry?, head: Size) -> List<Span> {
