@@ -1,6 +1,7 @@
 // Puts the findings into words. Positions are shown as the serials that the operator knows.
 import ./carried { Part }
 import ./diagnosis { Cause, Diagnosis, Fault }
+import ./foreign
 import ./journal { UpTo }
 import ./listing { Entry, FileId, Listing }
 import ./recalls { Reason }
@@ -204,17 +205,6 @@ fn fault_lines(registry: Registry, faults: [Fault], cause: Cause) -> List<Text> 
     .map(fault => when_correct(registry, fault.id, fault.held, fault.spans))
 }
 
-// For each of these checksums, the files that it was published as.
-fn owners_of(registry: Registry, checksums: [Text]) -> Map<Text, Set<FileId>> {
-  var owners = Map.of(checksums, checksum => (checksum, Set<FileId>()))
-  for event in registry.events {
-    :publish(id, checksum) = event.action else continue
-    if edit owners.get(checksum) is some(files) { files.add(id) }
-  }
-
-  owners
-}
-
 // The mirror's entries that are foreign, or else those that are outside the rules.
 fn entries_with(faults: [Fault], cause: Cause) -> List<(FileId, Entry)> {
   faults
@@ -223,15 +213,16 @@ fn entries_with(faults: [Fault], cause: Cause) -> List<(FileId, Entry)> {
 }
 
 fn foreign_lines(registry: Registry, faults: [Fault]) -> List<Text> {
-  foreign = entries_with(faults, :foreign)
-  owners = owners_of(registry, foreign.map(((_, entry)) => entry.checksum))
-  foreign.map(((id, entry)) => "{id} {entry}: {why_foreign(id, owners[entry.checksum])}")
+  foreign.explain(registry.events, entries_with(faults, :foreign))
+    .map(found => "{found.id} {found.entry}: {why_foreign(found.reason)}")
 }
 
-fn why_foreign(id: FileId, owners: Set<FileId>) -> Text {
-  if owners.is_empty() { return "the journal never had this checksum" }
-  if owners.has(id) { return "the file was never withdrawn with this checksum" }
-  "this checksum belongs to {owners.key_at(0)}"
+fn why_foreign(reason: foreign.Reason) -> Text {
+  match reason {
+    :unknown_checksum => "the journal never had this checksum"
+    :never_withdrawn => "the file was never withdrawn with this checksum"
+    :belongs_to(owner) => "this checksum belongs to {owner}"
+  }
 }
 
 fn outside_lines(rules: Rules, faults: [Fault]) -> List<Text> {
