@@ -3,7 +3,7 @@ import cli
 import io
 import system
 import unix { Stderr }
-import ./carried { Part }
+import ./comparison { Comparison }
 import ./diagnosis { Verdict }
 import ./journal { UpTo, Event }
 import ./listing { Listing }
@@ -40,17 +40,17 @@ Options is cli.Cli {
 type Failure = bad_input(Text) | write_failed(Text)
 
 // Nothing is said about a mirror unless there's a journal to compare it with.
-claim before report.render(_, registry, _, _, _, _) { registry.events.size > 0 }
+claim before report.render(_, comparison) { comparison.registry.events.size > 0 }
 
 // Nor if a file of rules has none. The part that's judged is always cut from this journal.
-claim before report.render(_, registry, _, _, part, _) {
-  if part is some(carried_part) {
-    not carried_part.rules.is_empty() and carried_part.is_part_of(registry)
+claim before report.render(_, comparison) {
+  if comparison.part is some(part) {
+    not part.rules.is_empty() and part.is_part_of(comparison.registry)
   }
 }
 
 // Nor if any input stops in the middle of a line. There's no other way to read one.
-claim before report.render(_, _, _, _, _, _) {
+claim before report.render(_, _) {
   every io.Reader.read_all(_, _) returned contents {
     contents.is_empty() or contents.last() == '\n'
   }
@@ -150,15 +150,10 @@ fn run(options: Options) -> u8 {
   registry = read_journal(options.journal)
   up_to = options.up_to.map(given => locate_up_to(registry, given))
   mirror = read_listing(options.listing.path())
-  part = options.carries.map(file => Part(registry, read_rules(file)))
-  found = match part {
-    some(carried_part) => diagnosis.diagnose_part(registry, carried_part, mirror)
-    none => diagnosis.diagnose(registry, mirror)
-  }
-
-  output = report.render(options.show, registry, mirror, found, part, up_to)
-  print(output, report.warnings(options.show, registry, mirror, part, up_to))
-  exit_code(found.verdict)
+  rules = options.carries.map(file => read_rules(file))
+  comparison = Comparison(registry, mirror, rules, up_to)
+  print(report.render(options.show, comparison), report.warnings(options.show, comparison))
+  exit_code(comparison.diagnosis.verdict)
 }
 
 fn main() -> u8 {

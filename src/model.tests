@@ -1,10 +1,10 @@
 // Compares the program with a slow model that keeps a whole copy of the registry at each position.
 // The model works on the text that goes in and comes out, and shares no code with the program.
-import ./carried { Part }
-import ./diagnosis
+import ./comparison { Comparison }
 import ./journal { locate_serial }
 import ./registry { replay }
 import ./report
+import ./rules { Rules }
 import ./samples { events_of, listing_of, rules_of }
 import ./skips
 
@@ -209,19 +209,8 @@ fn output_of(
   mirror = listing_of(as_listing(state))
   given =
     up_to.map(serial => locate_serial(registry.events, serial) else panic("it's past the end"))
-  if rules.is_empty() {
-    return report.render(view, registry, mirror, diagnosis.diagnose(registry, mirror), up_to: given)
-  }
-
-  part = Part(registry, rules_of(rules))
-  report.render(
-    view,
-    registry,
-    mirror,
-    diagnosis.diagnose_part(registry, part, mirror),
-    part,
-    given,
-  )
+  parsed: Rules? = if rules.is_empty() { none } else { rules_of(rules) }
+  report.render(view, Comparison(registry, mirror, parsed, given))
 }
 
 fn World.output(self, view: report.View, state: State) -> Text {

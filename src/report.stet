@@ -1,103 +1,68 @@
 // Puts the findings into words. Positions are shown as the serials that the operator knows.
-import ./carried { Part }
-import ./diagnosis { Cause, Diagnosis, Fault }
+import ./comparison { Comparison }
+import ./diagnosis { Cause, Diagnosis }
 import ./foreign
 import ./journal { UpTo }
-import ./listing { Entry, FileId, Listing }
-import ./recalls { Reason }
+import ./listing { Entry, FileId }
+import ./recalls
 import ./registry { Registry }
-import ./repairs { Repair, Target }
-import ./rules { Rules }
+import ./rules { Exclusion }
 import ./skips { Run }
 import ./spans { Span }
 
 pub type View = report | repairs | spans
 
-// `registry` is always the whole one, and `part` is none for a mirror that has no rules. Only the
-// repairs and the section on recalls heed `up_to`.
-pub fn render(
-  view: View,
-  registry: Registry,
-  mirror: Listing,
-  found: Diagnosis,
-  part: Part? = none,
-  up_to: UpTo? = none,
-) -> Text {
-  proved require if part is some(carried_part) { carried_part.is_part_of(registry) }
-
+pub fn render(view: View, comparison: Comparison) -> Text {
   match view {
-    :report => full(registry, mirror, found, part, up_to)
-    :repairs => {
-      plan = repairs_to(up_to?.position else registry.head(), registry, mirror, part)
-      as_lines(plan.map(repair => "{repair}"))
-    }
-    :spans => as_lines(
-      mirror.keys()
-        .sorted()
-        .map(id => when_correct(registry, id, mirror[id], registry.spans_of(id, mirror[id])))
-    )
+    :report => full(comparison)
+    :repairs => as_lines(repair_lines(comparison))
+    :spans => as_lines(span_lines(comparison))
   }
 }
 
 // What goes to standard error, so that the repair list isn't applied without the report's warnings.
-pub fn warnings(
-  view: View,
-  registry: Registry,
-  mirror: Listing,
-  part: Part?,
-  up_to: UpTo?,
-) -> Text {
-  proved require if part is some(carried_part) { carried_part.is_part_of(registry) }
-
+pub fn warnings(view: View, comparison: Comparison) -> Text {
   if view is not :repairs { return "" }
-  unmatched_section(registry, part) + recalls_section(registry, mirror, part, up_to)
-}
-
-// What the mirror is meant to copy.
-fn followed(registry: Registry, part: Part?) -> read Registry { part?.followed else registry }
-
-fn repairs_to(position: Size, registry: Registry, mirror: Listing, part: Part?) -> List<Repair> {
-  proved require if part is some(carried_part) { carried_part.is_part_of(registry) }
-
-  repairs.plan(Target { registry, followed: followed(registry, part), position }, mirror)
-}
-
-fn full(registry: Registry, mirror: Listing, found: Diagnosis, part: Part?, up_to: UpTo?) -> Text {
-  proved require if part is some(carried_part) { carried_part.is_part_of(registry) }
-
-  to_current = repairs_to(registry.head(), registry, mirror, part)
-  skipped = skips.find(followed(registry, part), mirror, found.fit.position)
-  var summary: List<Text> = [
-    verdict_line(found),
-    position_line(registry, mirror, found),
-    lag_line(registry, found, to_current),
-  ]
-
-  var outside = List<Text>()
-  if part is some(carried_part) {
-    summary.push(carries_line(registry, carried_part))
-    outside = outside_lines(carried_part.rules, found.faults)
+  var text = section(unmatched_title, unmatched_lines(comparison))
+  if comparison.up_to is some(up_to) {
+    text.add(section(recalls_title(up_to), recall_lines(comparison)))
   }
 
-  (repairs_title, plan) = match up_to {
-    some(given) =>
-      ("Repairs up to {given.serial}", repairs_to(given.position, registry, mirror, part))
-    none => ("Repairs", to_current)
-  }
+  text
+}
 
-  repair_lines = plan.map(repair => "{repair}")
-  as_lines(summary)
-    + unmatched_section(registry, part)
+fn full(comparison: Comparison) -> Text {
+  registry = comparison.registry
+  skipped = comparison.skips()
+  var text = as_lines(summary_lines(comparison))
+    + section(unmatched_title, unmatched_lines(comparison))
     + section("Skipped runs of events", run_lines(registry, skipped.runs))
     + section("Events that may have been skipped", event_lines(registry, skipped.doubtful))
-    + section("Files that those left wrong", fault_lines(registry, found.faults, :stale))
+    + section("Files that those left wrong", fault_lines(comparison, :stale))
     + section("Events in the lag that were plainly missed", event_lines(registry, skipped.in_lag))
-    + section("Entries ahead of the position", fault_lines(registry, found.faults, :ahead))
-    + section("Foreign entries", foreign_lines(registry, found.faults))
-    + section("Entries outside the rules", outside)
-    + recalls_section(registry, mirror, part, up_to)
-    + section("Repairs with characters outside ASCII", outside_ascii(repair_lines))
-    + section(repairs_title, repair_lines)
+    + section("Entries ahead of the position", fault_lines(comparison, :ahead))
+    + section("Foreign entries", foreign_lines(comparison))
+    + section("Entries outside the rules", outside_lines(comparison))
+  if comparison.up_to is some(up_to) {
+    text.add(section(recalls_title(up_to), recall_lines(comparison)))
+  }
+
+  repairs = repair_lines(comparison)
+  text.add(section("Repairs with characters outside ASCII", outside_ascii(repairs)))
+  text.add(section(repairs_title(comparison.up_to), repairs))
+  text
+}
+
+const unmatched_title = "Rules that match nothing"
+
+fn recalls_title(up_to: UpTo) -> Text { "Removed, replaced or withdrawn since {up_to.serial}" }
+
+fn repairs_title(up_to: UpTo?) -> Text {
+  if up_to is some(given) { "Repairs up to {given.serial}" } else { "Repairs" }
+}
+
+fn repair_lines(comparison: Comparison) -> List<Text> {
+  comparison.repairs().map(repair => "{repair}")
 }
 
 // A character outside ASCII may be invisible or look like another, so its line can pass for one
@@ -136,6 +101,16 @@ fn span_text(registry: Registry, span: Span) -> Text {
   if span.first == span.last { "{first}" } else { "{first}-{serial_at(registry, span.last)}" }
 }
 
+fn summary_lines(comparison: Comparison) -> List<Text> {
+  var lines: List<Text> = [
+    verdict_line(comparison.diagnosis),
+    position_line(comparison),
+    lag_line(comparison),
+  ]
+  if comparison.part is some(part) { lines.push(carries_line(comparison.registry, part.followed)) }
+  lines
+}
+
 fn verdict_line(found: Diagnosis) -> Text {
   match found.verdict {
     :current => "CURRENT: the mirror matches the registry."
@@ -144,10 +119,13 @@ fn verdict_line(found: Diagnosis) -> Text {
   }
 }
 
-fn position_line(registry: Registry, mirror: Listing, found: Diagnosis) -> Text {
-  fit = found.fit
+fn position_line(comparison: Comparison) -> Text {
+  registry = comparison.registry
+  fit = comparison.diagnosis.fit
   var line = "Position: {serial_at(registry, fit.position)}, which explains "
-  line.add("{fit.explained.with_commas()} of {mirror.size.with_noun("entry", "entries")}.")
+  line.add(
+    "{fit.explained.with_commas()} of {comparison.mirror.size.with_noun("entry", "entries")}."
+  )
   if fit.earliest < fit.position {
     line.add(" The earliest that fits as well is {serial_at(registry, fit.earliest)}.")
   }
@@ -155,26 +133,24 @@ fn position_line(registry: Registry, mirror: Listing, found: Diagnosis) -> Text 
   line
 }
 
-fn lag_line(registry: Registry, found: Diagnosis, plan: [Repair]) -> Text {
-  position = found.fit.position
+fn lag_line(comparison: Comparison) -> Text {
+  registry = comparison.registry
+  position = comparison.diagnosis.fit.position
   if position == registry.head() { return "Lag: none." }
 
-  faulty = Set.of(found.faults.map(fault => fault.id))
-  files = plan.count(repair => not faulty.has(repair.id)).with_noun("file", "files")
+  files = comparison.lagging_file_count().with_noun("file", "files")
   events = (registry.head() - position).with_noun("event", "events")
   pending = span_text(registry, Span { first: position + 1, last: registry.head() })
   "Lag: {events} ({pending}), which alone leaves {files} out of date."
 }
 
-fn carries_line(registry: Registry, part: Part) -> Text {
+fn carries_line(registry: Registry, followed: Registry) -> Text {
   all = registry.file_count().with_noun("file", "files")
-  "Carries: {part.followed.file_count().with_commas()} of the registry's {all}."
+  "Carries: {followed.file_count().with_commas()} of the registry's {all}."
 }
 
-fn unmatched_section(registry: Registry, part: Part?) -> Text {
-  carried_part = part else return ""
-  lines = carried_part.rules.unmatched(registry.events).map(filter => "{filter}")
-  section("Rules that match nothing", lines)
+fn unmatched_lines(comparison: Comparison) -> List<Text> {
+  comparison.unmatched_rules().map(filter => "{filter}")
 }
 
 fn event_lines(registry: Registry, positions: [Size]) -> List<Text> {
@@ -199,22 +175,22 @@ fn when_correct(registry: Registry, id: FileId, held: Entry?, spans: [Span]) -> 
   "{subject}: correct at {spans.map(span => span_text(registry, span)).join(", ")}"
 }
 
-fn fault_lines(registry: Registry, faults: [Fault], cause: Cause) -> List<Text> {
-  faults
-    .filter(fault => fault.cause == cause)
-    .map(fault => when_correct(registry, fault.id, fault.held, fault.spans))
+fn span_lines(comparison: Comparison) -> List<Text> {
+  registry = comparison.registry
+  mirror = comparison.mirror
+  mirror.keys()
+    .sorted()
+    .map(id => when_correct(registry, id, mirror[id], registry.spans_of(id, mirror[id])))
 }
 
-// The mirror's entries that are foreign, or else those that are outside the rules.
-fn entries_with(faults: [Fault], cause: Cause) -> List<(FileId, Entry)> {
-  faults
+fn fault_lines(comparison: Comparison, cause: Cause) -> List<Text> {
+  comparison.diagnosis.faults
     .filter(fault => fault.cause == cause)
-    .map(fault => (fault.id, fault.held else panic("lacking a file is correct at position 0")))
+    .map(fault => when_correct(comparison.registry, fault.id, fault.held, fault.spans))
 }
 
-fn foreign_lines(registry: Registry, faults: [Fault]) -> List<Text> {
-  foreign.explain(registry.events, entries_with(faults, :foreign))
-    .map(found => "{found.id} {found.entry}: {why_foreign(found.reason)}")
+fn foreign_lines(comparison: Comparison) -> List<Text> {
+  comparison.foreign_entries().map(found => "{found.id} {found.entry}: {why_foreign(found.reason)}")
 }
 
 fn why_foreign(reason: foreign.Reason) -> Text {
@@ -225,30 +201,23 @@ fn why_foreign(reason: foreign.Reason) -> Text {
   }
 }
 
-fn outside_lines(rules: Rules, faults: [Fault]) -> List<Text> {
-  entries_with(faults, :outside)
-    .map(((id, entry)) => "{id} {entry}: {why_outside(rules, id, entry)}")
+fn outside_lines(comparison: Comparison) -> List<Text> {
+  comparison.outside_entries().map(found => "{found.id} {found.entry}: {why_outside(found.reason)}")
 }
 
-fn why_outside(rules: Rules, id: FileId, entry: Entry) -> Text {
-  match rules.entry_exclusion(id, entry) else panic("an entry outside the rules has a reason") {
+fn why_outside(reason: Exclusion) -> Text {
+  match reason {
     :excluded(line_number) => "excluded by line {line_number}"
     :not_included => "no line includes it"
     :dropped => "withdrawn files are dropped"
   }
 }
 
-fn recalls_section(registry: Registry, mirror: Listing, part: Part?, up_to: UpTo?) -> Text {
-  proved require if part is some(carried_part) { carried_part.is_part_of(registry) }
-
-  given = up_to else return ""
-  target = Target { registry, followed: followed(registry, part), position: given.position }
-  lines = recalls.find(target, mirror)
-    .map(recall => "{recall.id} {recall.entry}: {why_recalled(recall.reason)}")
-  section("Removed, replaced or withdrawn since {given.serial}", lines)
+fn recall_lines(comparison: Comparison) -> List<Text> {
+  comparison.recalls().map(found => "{found.id} {found.entry}: {why_recalled(found.reason)}")
 }
 
-fn why_recalled(reason: Reason) -> Text {
+fn why_recalled(reason: recalls.Reason) -> Text {
   match reason {
     :removed_but_kept => "removed, but the mirror keeps it"
     :removed_and_left_out => "removed, so the repairs leave it out"

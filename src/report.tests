@@ -1,12 +1,9 @@
-import ./diagnosis
 import ./registry { replay }
 import ./samples { events_of, listing_of }
 
 // The lines under a title, in the report on these inputs.
 fn lines_under(title: Str, journal: Str, listing: Str) -> List<Text> {
-  registry = replay(events_of(journal))
-  mirror = listing_of(listing)
-  text = render(:report, registry, mirror, diagnosis.diagnose(registry, mirror))
+  text = render(:report, Comparison(replay(events_of(journal)), listing_of(listing)))
   paragraph = text.split_text("\n\n").first_where(part => part.starts_with("{title}:\n"))
   (paragraph else return []).lines()[1..].map(line => line.trim_prefix("  "))
 }
