@@ -1,6 +1,7 @@
 // These tests run the real main on a simulated machine.
 import server/scenarios { CommandResult, run_command, start_command }
 import ./model { History, RuleList, Step }
+import ./sections { section_of }
 
 fn with_files(journal: Str, mirror: Str, scene: fn()) {
   scenarios.run(main, autostart: false, files: [("journal", journal), ("mirror", mirror)], scene)
@@ -1064,12 +1065,6 @@ test "the repair list alone comes with a warning of a removed file that's kept" 
         + "  bad 1 aa: removed, but the mirror keeps it\n",
     }
   })
-}
-
-// A section of a report, with the blank line before it, or "" if there's none with such a title.
-fn section_of(text: Str, title: Str) -> Text {
-  paragraph = text.split_text("\n\n").first_where(part => part.starts_with(title)) else return ""
-  "\n{paragraph.trim_suffix("\n")}\n"
 }
 
 test "the repair list has the report's warnings on standard error, and no other view has any" (

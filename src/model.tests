@@ -6,6 +6,7 @@ import ./registry { replay }
 import ./report
 import ./rules { Rules }
 import ./samples { events_of, listing_of, rules_of }
+import ./sections { lines_under, section_of }
 import ./skips
 
 // There are few of each, so that events often meet. The last of each isn't ASCII.
@@ -664,9 +665,8 @@ fn World.following(self, applied: [Int]) -> State {
 // The positions of the events in each run that a report prints.
 fn World.printed_runs(self, text: Str) -> List<List<Int>> {
   var runs = List<List<Int>>()
-  paragraph = text.split_text("\n\n").first_where(part => part.starts_with("Skipped runs"))
-  for line in (paragraph else return []).lines()[1..] {
-    if not line.starts_with("    ") {
+  for line in lines_under(text, "Skipped runs") {
+    if not line.starts_with("  ") {
       runs.push([])
       continue
     }
@@ -844,8 +844,7 @@ test "the report names each file that its repairs leave out, or leave against th
     var mirror = copy before
     for line in world.output(:repairs, before).lines() { expect apply(edit mirror, line) }
 
-    text = world.output(:report, before)
-    named = text.split_text("\n\n").first_where(part => part.starts_with("Removed")) else ""
+    named = section_of(world.output(:report, before), "Removed")
     for file, entry in mirror {
       is_vouched_for = current.get(file) == entry or current.get(file) == entry.cut(' ').0
       expect is_vouched_for != named.contains("\n  {file} {entry}: ")

@@ -1,14 +1,12 @@
 import ./registry { replay }
 import ./samples { events_of, listing_of }
+import ./sections { lines_under }
 
-// The lines under a title, in the report on these inputs.
-fn lines_under(title: Str, journal: Str, listing: Str) -> List<Text> {
-  text = render(:report, Comparison(replay(events_of(journal)), listing_of(listing)))
-  paragraph = text.split_text("\n\n").first_where(part => part.starts_with("{title}:\n"))
-  (paragraph else return []).lines()[1..].map(line => line.trim_prefix("  "))
+fn report_on(journal: Str, listing: Str) -> Text {
+  render(:report, Comparison(replay(events_of(journal)), listing_of(listing)))
 }
 
-const spelled_title = "Repairs with characters outside ASCII"
+const spelled_title = "Repairs with characters outside ASCII:"
 
 // Turns each `\u{…}` back into its character, and checks that it's in its one right form.
 fn read_back(spelled: Str) -> Text {
@@ -40,13 +38,14 @@ test "just the repairs that aren't ASCII are spelled out, in ASCII and in order"
     if is_published { journal.add("{index + 2} publish {line}") } else { listing.add(line) }
   }
 
-  spelled = lines_under(spelled_title, journal, listing)
+  text = report_on(journal, listing)
+  spelled = lines_under(text, spelled_title)
   expect spelled.all(line => line.bytes.is_ascii())
   expect spelled.map(line => read_back(line))
-    == lines_under("Repairs", journal, listing).filter(line => not line.bytes.is_ascii())
+    == lines_under(text, "Repairs:").filter(line => not line.bytes.is_ascii())
 }
 
 test "ASCII is left as it is, up to its last printable character" {
-  expect lines_under(spelled_title, "1 publish \\~\u{a0} \u{10ffff} aa", "")
+  expect lines_under(report_on("1 publish \\~\u{a0} \u{10ffff} aa", ""), spelled_title)
     == [`fetch \~\u{a0} \u{10ffff} aa`]
 }
