@@ -3,8 +3,38 @@ import server/scenarios { CommandResult, run_command, start_command }
 import ./model { History, RuleList, Step }
 import ./sections { section_of }
 
+const example_journal = embed "../example/journal.txt"
+const example_mirror = embed "../example/mirror.txt"
+const example_rules = embed "../example/carried.txt"
+
+const two_files = "1 publish left 1.0 aa11\n2 publish left-pad 1.0 bb22\n"
+
+const five_events = """
+  1 publish left 1.0 aa11
+  2 publish zip 1.0 cc33
+  3 publish left 1.1 aa12
+  4 withdraw zip 1.0
+  5 publish zip 1.1 cc34
+  """
+
+// Runs the scene on a machine with the files `journal` and `mirror`. A multi-line string has no
+// final newline, so the journal is given one. A test that needs it cut off writes the file itself.
 fn with_files(journal: Str, mirror: Str, scene: fn()) {
-  scenarios.run(main, autostart: false, files: [("journal", journal), ("mirror", mirror)], scene)
+  ending = if journal.is_empty() or journal.ends_with("\n") { "" } else { "\n" }
+  ended = journal + ending
+  scenarios.run(main, autostart: false, files: [("journal", ended), ("mirror", mirror)], scene)
+}
+
+// The same, with the file `rules` too.
+fn with_rules(journal: Str, mirror: Str, rules: [u8], scene: fn()) {
+  with_files(journal, mirror, () => {
+    scenarios.write_file("rules", rules)
+    scene()
+  })
+}
+
+fn with_example(scene: fn()) {
+  with_files(example_journal.utf8_lossy(), example_mirror.utf8_lossy(), scene)
 }
 
 fn printed(exit_code: u8, lines: Str) -> CommandResult {
@@ -13,6 +43,19 @@ fn printed(exit_code: u8, lines: Str) -> CommandResult {
 
 fn refused(message: Str) -> CommandResult {
   CommandResult { exit_code: 2, stderr: "mirrorcheck: {message}\n" }
+}
+
+fn cut_off(name: Str, line_number: Int) -> CommandResult {
+  refused("{name}:{line_number}: the last line has no newline, so the input may have been cut off")
+}
+
+const no_events = "journal: the journal has no events, so there's nothing to compare with"
+
+// What the command should give for a case of the model.
+fn outcome_of(case: model.Case) -> CommandResult {
+  if case.journal.is_empty() { return refused(no_events) }
+  exit_code: u8 = if case.report.starts_with("BROKEN") { 1 } else { 0 }
+  CommandResult { exit_code, stdout: case.report }
 }
 
 test "the listing comes from a file or from standard input" with scenarios {
@@ -52,12 +95,8 @@ test "a current mirror needs no repairs" with scenarios {
   })
 }
 
-const example_journal = embed "../example/journal.txt"
-const example_mirror = embed "../example/mirror.txt"
-const example_rules = embed "../example/carried.txt"
-
 test "the example has lag, a skipped run and a foreign entry" with scenarios {
-  with_files(example_journal.utf8_lossy(), example_mirror.utf8_lossy(), () => {
+  with_example(() => {
     expect run_command("journal mirror") == printed(1, """
       BROKEN: delay can't explain 3 files.
       Position: 110, which explains 4 of 6 entries.
@@ -86,7 +125,7 @@ test "the example has lag, a skipped run and a foreign entry" with scenarios {
 }
 
 test "the repair list or the spans can be printed alone, with the same exit code" with scenarios {
-  with_files(example_journal.utf8_lossy(), example_mirror.utf8_lossy(), () => {
+  with_example(() => {
     expect run_command("journal mirror --show repairs") == printed(1, """
       delete lef-pad 1.0
       withdraw left-pad 1.1
@@ -115,7 +154,7 @@ test "says why an entry is foreign, and when one that's ahead is correct" with s
     60 withdraw q 1
     70 restore q 1
     """
-  with_files("{journal}\n", "p 1 a\np 2 b\np 3 c withdrawn\nq 1 d\nr 1 b\n", () => {
+  with_files(journal, "p 1 a\np 2 b\np 3 c withdrawn\nq 1 d\nr 1 b\n", () => {
     expect run_command("journal mirror") == printed(1, """
       BROKEN: delay can't explain 3 files.
       Position: 30, which explains 2 of 5 entries. The earliest that fits as well is 20.
@@ -150,7 +189,7 @@ test "an event that a later one may have undone isn't called plainly missed" wit
     5 remove p 1
     6 publish q 1 c1
     """
-  with_files("{journal}\n", "s 1 b1\ns 2 b2\nq 1 c1\n", () => {
+  with_files(journal, "s 1 b1\ns 2 b2\nq 1 c1\n", () => {
     expect run_command("journal mirror") == printed(1, """
       BROKEN: delay can't explain 2 files.
       Position: 3, which explains 2 of 3 entries.
@@ -263,7 +302,7 @@ test "a missing file or operand is refused" with scenarios {
 
 // Half a journal would make good files look foreign, and the repair list would delete them.
 test "an input that can't be read to its end is refused" with scenarios {
-  with_files(example_journal.utf8_lossy(), example_mirror.utf8_lossy(), () => {
+  with_example(() => {
     whole = run_command("journal mirror")
     outcome = simulate(only: [:error], () => run_command("journal mirror"))
     if outcome.stderr.contains("the output is incomplete") {  // The fault hit a write, not a read.
@@ -281,12 +320,6 @@ test "a very long line is read whole" with scenarios {
   })
 }
 
-fn outcome_of(case: model.Case) -> CommandResult {
-  if case.journal.is_empty() { return refused(no_events) }
-  exit_code: u8 = if case.report.starts_with("BROKEN") { 1 } else { 0 }
-  CommandResult { exit_code, stdout: case.report }
-}
-
 test "the command's report and exit code are the model's" (
   history: History,
   stop: u8,
@@ -298,14 +331,9 @@ test "the command's report and exit code are the model's" (
   })
 }
 
-fn cut_off(name: Str, line_number: Int) -> CommandResult {
-  refused("{name}:{line_number}: the last line has no newline, so the input may have been cut off")
-}
-
-const two_files = "1 publish left 1.0 aa11\n2 publish left-pad 1.0 bb22\n"
-
 test "a journal that's cut off in a package's name doesn't have another deleted" with scenarios {
-  with_files("{two_files}3 remove-package left", "left 1.0 aa11\n", () => {
+  with_files("", "left 1.0 aa11\n", () => {
+    scenarios.write_file("journal", "{two_files}3 remove-package left")
     expect run_command("journal mirror --show repairs") == cut_off("journal", 3)
   })
 }
@@ -332,7 +360,7 @@ type Source = journal_file | listing_file | standard_input | rules_file
 
 // Runs the command on the example, but with `input` in place of what this source would give.
 fn expect_cut_off(source: Source, view: report.View, input: [u8]) {
-  with_files(example_journal.utf8_lossy(), example_mirror.utf8_lossy(), () => {
+  with_example(() => {
     (name, operands) = match source {
       :journal_file => ("export", "export mirror")
       :listing_file => ("export", "journal export")
@@ -378,8 +406,6 @@ test "a lone byte-order mark, a blank, or half a character isn't a whole line" w
   input = each("\u{feff}".bytes, " ".bytes, "\n\r".bytes, "caf\u{e9}".bytes[..4])
   expect_cut_off(each(Source.all), :report, input)
 }
-
-const no_events = "journal: the journal has no events, so there's nothing to compare with"
 
 test "an empty journal doesn't have the whole mirror deleted" with scenarios {
   with_files("", "left 1.0 aa11\nleft-pad 1.0 bb22\n", () => {
@@ -445,7 +471,7 @@ test "a look-alike name is spelled out in the report, and exact in the other vie
     4 publish zip 1.0 cc33
     5 publish caf\u{e9} 2.0-\u{1f4e6} dd44
     """
-  with_files("{journal}\n", "left 1.0 aa11\nl\u{435}ft 1.0 bad0\n", () => {
+  with_files(journal, "left 1.0 aa11\nl\u{435}ft 1.0 bad0\n", () => {
     expect run_command("journal mirror") == printed(0, """
       BEHIND: the mirror is a faithful copy of a past state.
       Position: 2, which explains 2 of 2 entries.
@@ -485,19 +511,12 @@ test "a damaged input gets a report or a refusal" (is_journal: Bool, position: u
   var input = copy if is_journal { example_journal } else { example_mirror }
   index = Int(position) % input.size
   if new_byte is some(byte) { input[index] = byte } else { input.truncate(index) }
-  with_files(example_journal.utf8_lossy(), example_mirror.utf8_lossy(), () => {
+  with_example(() => {
     scenarios.write_file(if is_journal { "journal" } else { "mirror" }, input)
     outcome = run_command("journal mirror")
     expect outcome.exit_code <= 2
     expect outcome.stdout.is_empty() == (outcome.exit_code == 2)
     expect outcome.stderr.is_empty() == (outcome.exit_code != 2)
-  })
-}
-
-fn with_rules(journal: Str, mirror: Str, rules: [u8], scene: fn()) {
-  with_files(journal, mirror, () => {
-    scenarios.write_file("rules", rules)
-    scene()
   })
 }
 
@@ -510,7 +529,7 @@ test "a mirror that has all that it carries is current" with scenarios {
     5 publish Left 1.0 ee55
     """
   mirror = "left 1.0 aa11\nleft-pad 1.0 bb22\n"
-  with_rules("{journal}\n", mirror, "include left*\n", () => {
+  with_rules(journal, mirror, "include left*\n", () => {
     expect run_command("journal mirror --carries rules") == printed(0, """
       CURRENT: the mirror matches the registry.
       Position: 5, which explains 2 of 2 entries. The earliest that fits as well is 3.
@@ -532,7 +551,7 @@ test "a run carries on across events that concern no carried file" with scenario
     8 publish left 1.3 aa13
     """
   mirror = "left 1.0 aa10\nleft 1.3 aa13\n"
-  with_rules("{journal}\n", mirror, "exclude big\n", () => {
+  with_rules(journal, mirror, "exclude big\n", () => {
     expect run_command("journal mirror --carries rules") == printed(1, """
       BROKEN: delay can't explain 2 files.
       Position: 8, which explains 2 of 2 entries.
@@ -567,7 +586,7 @@ test "the repairs drop a withdrawn file, and fetch a restored one" with scenario
     8 publish zip 1.0 cc10
     """
   mirror = "left 1.1 aa11\n"
-  with_rules("{journal}\n", mirror, "drop-withdrawn\ninclude left\n", () => {
+  with_rules(journal, mirror, "drop-withdrawn\ninclude left\n", () => {
     expect run_command("journal mirror --carries rules --show repairs") == printed(0, """
       delete left 1.1
       fetch left 1.0 aa10
@@ -588,7 +607,7 @@ test "a missed withdrawal or restoration is printed as the journal has it" with 
     9 publish left 1.3 aa13
     """
   mirror = "left 1.0 aa10\nleft 1.2 aa12\nleft 1.3 aa13\nzip 1.0 cc10 withdrawn\n"
-  with_rules("{journal}\n", mirror, "drop-withdrawn\n", () => {
+  with_rules(journal, mirror, "drop-withdrawn\n", () => {
     expect run_command("journal mirror --carries rules") == printed(1, """
       BROKEN: delay can't explain 3 files.
       Position: 9, which explains 2 of 4 entries.
@@ -664,26 +683,22 @@ test "a rule that matches nothing is listed, and doesn't change the verdict" wit
     50 publish left 2.0 aa21
     """
   mirror = "left 1.0 aa11\n"
-  with_rules(
-    "{journal}\n",
-    mirror,
-    "exclude * *-win*\r\n\r\ninclude zip\r\nexclude  torch\t*\r\n",
-    () => {
-      expect run_command("journal mirror --carries rules") == printed(0, """
-        BEHIND: the mirror is a faithful copy of a past state.
-        Position: 20, which explains 1 of 1 entry. The earliest that fits as well is 10.
-        Lag: 3 events (30-50), which alone leaves 2 files out of date.
-        Carries: 3 of the registry's 5 files.
+  rules = "exclude * *-win*\r\n\r\ninclude zip\r\nexclude  torch\t*\r\n"
+  with_rules(journal, mirror, rules, () => {
+    expect run_command("journal mirror --carries rules") == printed(0, """
+      BEHIND: the mirror is a faithful copy of a past state.
+      Position: 20, which explains 1 of 1 entry. The earliest that fits as well is 10.
+      Lag: 3 events (30-50), which alone leaves 2 files out of date.
+      Carries: 3 of the registry's 5 files.
 
-        Rules that match nothing:
-          line 4: exclude torch *
+      Rules that match nothing:
+        line 4: exclude torch *
 
-        Repairs:
-          fetch left 2.0 aa21
-          fetch zip 1.0-win.zip cc33
-        """)
-    },
-  )
+      Repairs:
+        fetch left 2.0 aa21
+        fetch zip 1.0-win.zip cc33
+      """)
+  })
 }
 
 test "a misspelled rule is listed before the entries that it leaves out" with scenarios {
@@ -694,7 +709,7 @@ test "a misspelled rule is listed before the entries that it leaves out" with sc
     4 publish zip 1.0 cc10
     """
   mirror = "zip 1.0 ffff\nrequests 1.0 bb10\nleft 2.0-rc1 aa20\nleft 1.0 aa10\nleft 9.0 cc10\n"
-  with_rules("{journal}\n", mirror, "include left\nexclude * *-rc*\ninclude reqests\n", () => {
+  with_rules(journal, mirror, "include left\nexclude * *-rc*\ninclude reqests\n", () => {
     expect run_command("journal mirror --carries rules") == printed(1, """
       BROKEN: delay can't explain 4 files.
       Position: 4, which explains 1 of 5 entries. The earliest that fits as well is 1.
@@ -734,7 +749,8 @@ test "with rules, the command's report and exit code are the model's" (
 }
 
 test "the example's rules account for its skipped run" with scenarios {
-  with_rules(example_journal.utf8_lossy(), example_mirror.utf8_lossy(), example_rules, () => {
+  with_example(() => {
+    scenarios.write_file("rules", example_rules)
     expect run_command("journal mirror --carries rules") == printed(1, """
       BROKEN: delay can't explain 2 files.
       Position: 110, which explains 4 of 6 entries.
@@ -759,16 +775,8 @@ test "the example's rules account for its skipped run" with scenarios {
   })
 }
 
-const five_events = """
-  1 publish left 1.0 aa11
-  2 publish zip 1.0 cc33
-  3 publish left 1.1 aa12
-  4 withdraw zip 1.0
-  5 publish zip 1.1 cc34
-  """
-
 test "the repairs up to a serial leave out later releases" with scenarios {
-  with_files("{five_events}\n", "left 1.0 aa11\n", () => {
+  with_files(five_events, "left 1.0 aa11\n", () => {
     expect run_command("journal mirror --up-to {each("4", "04", "+4")} --show repairs")
       == printed(0, "fetch left 1.1 aa12\nfetch zip 1.0 cc33 withdrawn")
   })
@@ -783,7 +791,7 @@ test "a serial in a gap is in the heading as it was given" with scenarios {
     30 publish parser 2.1 bb21
     40 publish zip 1.1 cc34
     """
-  with_files("{journal}\n", "left 1.0 aa11\nleft 1.1 aa12\nzip 1.0 cc33\nzpi 1.0 ffff\n", () => {
+  with_files(journal, "left 1.0 aa11\nleft 1.1 aa12\nzip 1.0 cc33\nzpi 1.0 ffff\n", () => {
     expect run_command("journal mirror --up-to 25") == printed(1, """
       BROKEN: delay can't explain 2 files.
       Position: 20, which explains 3 of 4 entries.
@@ -814,7 +822,7 @@ test "a current mirror is taken back to the serial, and is still called current"
     4 publish parser 2.0 bb99
     5 publish zip 1.0 cc33
     """
-  with_files("{journal}\n", "left 1.0 aa11 withdrawn\nparser 2.0 bb99\nzip 1.0 cc33\n", () => {
+  with_files(journal, "left 1.0 aa11 withdrawn\nparser 2.0 bb99\nzip 1.0 cc33\n", () => {
     expect run_command("journal mirror --up-to 2") == printed(0, """
       CURRENT: the mirror matches the registry.
       Position: 5, which explains 3 of 3 entries.
@@ -833,7 +841,7 @@ test "a current mirror is taken back to the serial, and is still called current"
 }
 
 test "a mirror that's at the serial has no repairs, and all of its lag" with scenarios {
-  with_files("{five_events}\n", "left 1.0 aa11\nzip 1.0 cc33\n", () => {
+  with_files(five_events, "left 1.0 aa11\nzip 1.0 cc33\n", () => {
     expect run_command("journal mirror --up-to 2") == printed(0, """
       BEHIND: the mirror is a faithful copy of a past state.
       Position: 2, which explains 2 of 2 entries.
@@ -871,7 +879,7 @@ test "with rules, the repairs aim at the part that was carried at the serial" wi
     5 restore left 1.0
     6 publish left 1.2 aa13
     """
-  with_rules("{journal}\n", "left 1.0 aa11\n", "include left\ndrop-withdrawn\n", () => {
+  with_rules(journal, "left 1.0 aa11\n", "include left\ndrop-withdrawn\n", () => {
     expect run_command("journal mirror --carries rules --up-to 4 --show repairs")
       == printed(0, "delete left 1.0\nfetch left 1.1 aa12")
   })
@@ -892,7 +900,7 @@ test "a later removal stops a fetch, and a later withdrawal doesn't" with scenar
 
 test "a serial past the journal's end is refused, however large it is" with scenarios {
   serial = each("6", "9223372036854775807", "9223372036854775808", "99999999999999999999999")
-  with_files("{five_events}\n", "left 1.0 aa11\n", () => {
+  with_files(five_events, "left 1.0 aa11\n", () => {
     expect run_command("journal mirror --up-to {serial} --show {each(report.View.all).name}")
       == refused("--up-to {serial} is past the journal's end, so the journal may be stale")
   })
@@ -900,7 +908,7 @@ test "a serial past the journal's end is refused, however large it is" with scen
 
 test "a serial that's negative or isn't a number is refused" with scenarios {
   value = each(" 3x", " -1", "=-1", "=", " +", " ++1", " 2.0", " 0x1", " 1_0", " \u{663}")
-  with_files("{five_events}\n", "left 1.0 aa11\n", () => {
+  with_files(five_events, "left 1.0 aa11\n", () => {
     outcome = run_command("journal mirror --up-to{value} --show {each(report.View.all).name}")
     expect outcome.exit_code == 2 and outcome.stdout.is_empty()
     expect outcome.stderr.contains("has to be a whole number, 0 or more")
@@ -964,7 +972,7 @@ test "a later replacement or withdrawal is named, and a restoration isn't" with 
     15 restore zip 1.0
     """
   mirror = "caf\u{e9} 1.0 dd44 withdrawn\nleft 1.0 aa10\nleft 1.1 aa11 withdrawn\nzip 1.0 cc10\n"
-  with_files("{journal}\n", mirror, () => {
+  with_files(journal, mirror, () => {
     expect run_command("journal mirror --up-to 07") == printed(0, """
       CURRENT: the mirror matches the registry.
       Position: 15, which explains 4 of 4 entries.
@@ -998,7 +1006,7 @@ test "a removed file that the repairs leave out is named, even if its name is ba
     9 publish p 3 dd
     10 publish p 3 ff
     """
-  with_files("{journal}\n", "p 1 bb\np 2 cc\np 3 ff\n", () => {
+  with_files(journal, "p 1 bb\np 2 cc\np 3 ff\n", () => {
     expect run_command("journal mirror --up-to 5") == printed(0, """
       CURRENT: the mirror matches the registry.
       Position: 10, which explains 3 of 3 entries.
@@ -1028,7 +1036,7 @@ test "only what was carried is named, and a dropped file isn't called removed" w
     8 remove left 1.2
     """
   mirror = "left 1.0 aa10\nleft 1.1 aa11\nleft 1.2 aa12\n"
-  with_rules("{journal}\n", mirror, "include left\ndrop-withdrawn\n", () => {
+  with_rules(journal, mirror, "include left\ndrop-withdrawn\n", () => {
     expect run_command("journal mirror --carries rules --up-to 5") == printed(0, """
       BEHIND: the mirror is a faithful copy of a past state.
       Position: 4, which explains 3 of 3 entries.
