@@ -3,13 +3,13 @@ import server/scenarios { CommandResult, run_command, start_command }
 import ./model { History, RuleList, Step }
 import ./sections { section_of }
 
-const example_journal = embed "../example/journal.txt"
-const example_mirror = embed "../example/mirror.txt"
-const example_rules = embed "../example/carried.txt"
+pub const example_journal = embed "../example/journal.txt"
+pub const example_mirror = embed "../example/mirror.txt"
+pub const example_rules = embed "../example/carried.txt"
 
-const two_files = "1 publish left 1.0 aa11\n2 publish left-pad 1.0 bb22\n"
+pub const two_files = "1 publish left 1.0 aa11\n2 publish left-pad 1.0 bb22\n"
 
-const five_events = """
+pub const five_events = """
   1 publish left 1.0 aa11
   2 publish zip 1.0 cc33
   3 publish left 1.1 aa12
@@ -19,40 +19,40 @@ const five_events = """
 
 // Runs the scene on a machine with the files `journal` and `mirror`. A multi-line string has no
 // final newline, so the journal is given one. A test that needs it cut off writes the file itself.
-fn with_files(journal: Str, mirror: Str, scene: fn()) {
+pub fn with_files(journal: Str, mirror: Str, scene: fn()) {
   ending = if journal.is_empty() or journal.ends_with("\n") { "" } else { "\n" }
   ended = journal + ending
   scenarios.run(main, autostart: false, files: [("journal", ended), ("mirror", mirror)], scene)
 }
 
 // The same, with the file `rules` too.
-fn with_rules(journal: Str, mirror: Str, rules: [u8], scene: fn()) {
+pub fn with_rules(journal: Str, mirror: Str, rules: [u8], scene: fn()) {
   with_files(journal, mirror, () => {
     scenarios.write_file("rules", rules)
     scene()
   })
 }
 
-fn with_example(scene: fn()) {
+pub fn with_example(scene: fn()) {
   with_files(example_journal.utf8_lossy(), example_mirror.utf8_lossy(), scene)
 }
 
-fn printed(exit_code: u8, lines: Str) -> CommandResult {
+pub fn printed(exit_code: u8, lines: Str) -> CommandResult {
   CommandResult { exit_code, stdout: "{lines}\n" }
 }
 
-fn refused(message: Str) -> CommandResult {
+pub fn refused(message: Str) -> CommandResult {
   CommandResult { exit_code: 2, stderr: "mirrorcheck: {message}\n" }
 }
 
-fn cut_off(name: Str, line_number: Int) -> CommandResult {
+pub fn cut_off(name: Str, line_number: Int) -> CommandResult {
   refused("{name}:{line_number}: the last line has no newline, so the input may have been cut off")
 }
 
-const no_events = "journal: the journal has no events, so there's nothing to compare with"
+pub const no_events = "journal: the journal has no events, so there's nothing to compare with"
 
 // What the command should give for a case of the model.
-fn outcome_of(case: model.Case) -> CommandResult {
+pub fn outcome_of(case: model.Case) -> CommandResult {
   if case.journal.is_empty() { return refused(no_events) }
   exit_code: u8 = if case.report.starts_with("BROKEN") { 1 } else { 0 }
   CommandResult { exit_code, stdout: case.report }
@@ -76,12 +76,6 @@ test "the listing comes from a file or from standard input" with scenarios {
 test "a byte-order mark is dropped, but only at an input's start" with scenarios {
   with_files("\u{feff}1 publish pad 1 aa\n", "\u{feff}pad 1 aa\n\u{feff}pad 1 aa\n", () => {
     expect run_command("journal mirror --show repairs") == printed(1, "delete \u{feff}pad 1")
-  })
-}
-
-test "a carriage return is refused unless it's just before a newline" with scenarios {
-  with_files("1 publish pad 1 aa\n", each("pad 1 aa\r\r\n", "pad 1\raa\n"), () => {
-    expect run_command("journal mirror") == refused("mirror:1: the line has a control character")
   })
 }
 
@@ -274,45 +268,6 @@ test "only the case of a hex checksum is ignored" with scenarios {
   })
 }
 
-test "a bad line is refused, with its file and number" with scenarios {
-  with_files("1 publish pad 1 aa\n", "\npad 1\n", () => {
-    expect run_command("journal mirror")
-      == refused("mirror:2: expected PACKAGE FILE CHECKSUM, and then `withdrawn` or nothing")
-    expect run_command("mirror journal")
-      == refused("mirror:2: expected a serial number from 1 to 9223372036854775807")
-    expect run_command("journal -", input: "pad 1 \u{1b}c\n")
-      == refused("standard input:1: the line has a control character")
-  })
-}
-
-test "a journal that restores a removed package gets no repair list" with scenarios {
-  with_files("1 publish bad 1 aa\n2 remove-package bad\n3 restore bad 1\n", "", () => {
-    expect run_command("journal mirror")
-      == refused("journal: `3 restore bad 1` names a file that was removed or never published")
-  })
-}
-
-test "a missing file or operand is refused" with scenarios {
-  with_files("1 publish pad 1 aa\n", "", () => {
-    expect run_command(each("x mirror", "journal x")) == refused("x: no such file or folder")
-    expect run_command("journal").exit_code == 2
-    expect run_command("--help").stdout.contains("usage")
-  })
-}
-
-// Half a journal would make good files look foreign, and the repair list would delete them.
-test "an input that can't be read to its end is refused" with scenarios {
-  with_example(() => {
-    whole = run_command("journal mirror")
-    outcome = simulate(only: [:error], () => run_command("journal mirror"))
-    if outcome.stderr.contains("the output is incomplete") {  // The fault hit a write, not a read.
-      expect outcome.exit_code == 3 and whole.stdout.starts_with(outcome.stdout)
-    } else if outcome != whole {
-      expect outcome.exit_code == 2 and outcome.stdout.is_empty()
-    }
-  })
-}
-
 test "a very long line is read whole" with scenarios {
   long = "x".repeat(100_000)
   with_files("1 publish pad 1 {long}a\n", "pad 1 {long}b\n", () => {
@@ -331,20 +286,6 @@ test "the command's report and exit code are the model's" (
   })
 }
 
-test "a journal that's cut off in a package's name doesn't have another deleted" with scenarios {
-  with_files("", "left 1.0 aa11\n", () => {
-    scenarios.write_file("journal", "{two_files}3 remove-package left")
-    expect run_command("journal mirror --show repairs") == cut_off("journal", 3)
-  })
-}
-
-test "a listing that's cut off in a checksum doesn't have a file called foreign" with scenarios {
-  with_files(two_files, "", () => {
-    expect run_command("journal -", input: "left 1.0 aa11\nleft-pad 1.0 bb")
-      == cut_off("standard input", 2)
-  })
-}
-
 test "a line that ends in CRLF is whole" with scenarios {
   journal = "{two_files}3 remove-package left-pad\n".replace("\n", "\r\n")
   with_files(journal, "left 1.0 aa11\r\n", () => {
@@ -353,80 +294,6 @@ test "a line that ends in CRLF is whole" with scenarios {
       Position: 3, which explains 1 of 1 entry. The earliest that fits as well is 1.
       Lag: none.
       """)
-  })
-}
-
-type Source = journal_file | listing_file | standard_input | rules_file
-
-// Runs the command on the example, but with `input` in place of what this source would give.
-fn expect_cut_off(source: Source, view: report.View, input: [u8]) {
-  with_example(() => {
-    (name, operands) = match source {
-      :journal_file => ("export", "export mirror")
-      :listing_file => ("export", "journal export")
-      :standard_input => ("standard input", "journal -")
-      :rules_file => ("export", "journal mirror --carries export")
-    }
-
-    scenarios.write_file("export", input)
-    expect run_command("{operands} --show {view.name}", input: input)
-      == cut_off(name, input.count(byte => byte == '\n') + 1)
-  })
-}
-
-test "a good input that's cut anywhere inside a line is refused" (
-  source: Source,
-  view: report.View,
-  has_crlf: Bool,
-  position: u16,
-) with scenarios {
-  example = match source {
-    :journal_file => example_journal
-    :listing_file | :standard_input => example_mirror
-    :rules_file => example_rules
-  }
-
-  whole = example.replace("\n", if has_crlf { "\r\n" } else { "\n" })
-  last = Int(position) % whole.size
-  if whole[last] != '\n' { expect_cut_off(source, view, whole[..last + 1]) }
-}
-
-type NotNewline = u8 where it != '\n'
-
-test "an input with no final newline is called cut off, whatever else is wrong with it" (
-  source: Source,
-  view: report.View,
-  lines: List<List<u8>>,
-  last: NotNewline,
-) with scenarios {
-  expect_cut_off(source, view, lines.join("\n") + [last])
-}
-
-test "a lone byte-order mark, a blank, or half a character isn't a whole line" with scenarios {
-  input = each("\u{feff}".bytes, " ".bytes, "\n\r".bytes, "caf\u{e9}".bytes[..4])
-  expect_cut_off(each(Source.all), :report, input)
-}
-
-test "an empty journal doesn't have the whole mirror deleted" with scenarios {
-  with_files("", "left 1.0 aa11\nleft-pad 1.0 bb22\n", () => {
-    expect run_command("journal mirror") == refused(no_events)
-  })
-}
-
-table Blank | line: Str {
-  empty     | "\n"
-  crlf      | "\r\n"
-  spaces    | " \t \n"
-}
-
-test "a journal of blank lines is refused, whatever the listing holds" (
-  blanks: List<Blank>,
-  view: report.View,
-  noise: List<u8>,
-) with scenarios {
-  with_files(each("", "\u{feff}\n") + blanks.map(blank => blank.line).join(""), "", () => {
-    scenarios.write_file("mirror", each("".bytes, example_mirror, noise))
-    expect run_command("journal mirror --show {view.name}") == refused(no_events)
   })
 }
 
@@ -503,20 +370,6 @@ test "lost output has its own exit code" with scenarios {
     process = start_command("journal mirror")
     process.close_output()
     expect process.wait_for_exit(1m) == 3
-  })
-}
-
-test "a damaged input gets a report or a refusal" (is_journal: Bool, position: u16, new_byte: u8?)
-    with scenarios {
-  var input = copy if is_journal { example_journal } else { example_mirror }
-  index = Int(position) % input.size
-  if new_byte is some(byte) { input[index] = byte } else { input.truncate(index) }
-  with_example(() => {
-    scenarios.write_file(if is_journal { "journal" } else { "mirror" }, input)
-    outcome = run_command("journal mirror")
-    expect outcome.exit_code <= 2
-    expect outcome.stdout.is_empty() == (outcome.exit_code == 2)
-    expect outcome.stderr.is_empty() == (outcome.exit_code != 2)
   })
 }
 
@@ -631,39 +484,6 @@ test "a missed withdrawal or restoration is printed as the journal has it" with 
         delete zip 1.0
         fetch left 1.1 aa11
       """)
-  })
-}
-
-test "rules that are cut off, empty, bad or missing are refused" with scenarios {
-  (text, expected) = each(
-    ("include left", cut_off("rules", 1)),
-    ("", refused("rules: the file has no rules")),
-    ("\n \n", refused("rules: the file has no rules")),
-    ("include left\n\nleft\n", refused("rules:3: expected include, exclude or drop-withdrawn")),
-    ("include \u{1b}c\n", refused("rules:1: the line has a control character")),
-  )
-  with_rules(two_files, "left-pad 1.0 bb22\n", text, () => {
-    command = "journal mirror --show {each(report.View.all).name} --carries"
-    expect run_command("{command} rules") == expected
-    expect run_command("{command} x") == refused("x: no such file or folder")
-  })
-}
-
-test "bad input is refused, even if it's about a file that isn't carried" with scenarios {
-  (journal, mirror, message) = each(
-    (
-      "1 restore zip 1\n",
-      "",
-      "journal: `1 restore zip 1` names a file that was removed or never published",
-    ),
-    (
-      two_files,
-      "zip 1 aa\nzip 1 bb\n",
-      "mirror:2: an earlier line says something else about this file",
-    ),
-  )
-  with_rules(journal, mirror, "exclude zip\ndrop-withdrawn\n", () => {
-    expect run_command("journal mirror --carries rules") == refused(message)
   })
 }
 
@@ -895,51 +715,6 @@ test "a later removal stops a fetch, and a later withdrawal doesn't" with scenar
           + "  left 1.0 aa11: now withdrawn\n"
           + "  left-pad 1.0 bb22: removed, so the repairs leave it out\n",
       }
-  })
-}
-
-test "a serial past the journal's end is refused, however large it is" with scenarios {
-  serial = each("6", "9223372036854775807", "9223372036854775808", "99999999999999999999999")
-  with_files(five_events, "left 1.0 aa11\n", () => {
-    expect run_command("journal mirror --up-to {serial} --show {each(report.View.all).name}")
-      == refused("--up-to {serial} is past the journal's end, so the journal may be stale")
-  })
-}
-
-test "a serial that's negative or isn't a number is refused" with scenarios {
-  value = each(" 3x", " -1", "=-1", "=", " +", " ++1", " 2.0", " 0x1", " 1_0", " \u{663}")
-  with_files(five_events, "left 1.0 aa11\n", () => {
-    outcome = run_command("journal mirror --up-to{value} --show {each(report.View.all).name}")
-    expect outcome.exit_code == 2 and outcome.stdout.is_empty()
-    expect outcome.stderr.contains("has to be a whole number, 0 or more")
-  })
-}
-
-fn expect_given_twice(option: Str, outcome: CommandResult) {
-  expect outcome.exit_code == 2 and outcome.stdout.is_empty()
-  expect outcome.stderr.starts_with("mirrorcheck: {option} was given twice")
-}
-
-test "a second file of rules doesn't have the first one's packages deleted" with scenarios {
-  journal = "1 publish left 1.0 aa11\n2 publish requests 1.0 bb22\n"
-  with_files(journal, "left 1.0 aa11\nrequests 1.0 bb22\n", () => {
-    scenarios.write_file("first", "include left\n")
-    scenarios.write_file("second", "include requests\n")
-    expect_given_twice("--carries", run_command("journal mirror --carries first --carries second"))
-  })
-}
-
-test "an option that's given twice is refused, in any place and with any value" with scenarios {
-  (option, first, other, between) = each(
-    ("--carries", "rules", "missing", "--up-to 1"),
-    ("--up-to", "1", "2", "--show repairs"),
-    ("--show", "report", "spans", "--carries rules"),
-  )
-  once = "{option} {first} {between}"
-  again = "{option}{each(" ", "=")}{each(first, other)}"
-  with_rules(two_files, "left 1.0 aa11\n", "include left\n", () => {
-    command = each("journal mirror {once} {again}", "{once} journal {again} mirror")
-    expect_given_twice(option, run_command(command))
   })
 }
 
