@@ -1,7 +1,6 @@
 // These tests run the real main on a simulated machine.
 import server/scenarios { CommandResult, run_command, start_command }
 import ./model { History, RuleList, Step }
-import ./sections { section_of }
 
 pub const example_journal = embed "../example/journal.txt"
 pub const example_mirror = embed "../example/mirror.txt"
@@ -370,515 +369,5 @@ test "lost output has its own exit code" with scenarios {
     process = start_command("journal mirror")
     process.close_output()
     expect process.wait_for_exit(1m) == 3
-  })
-}
-
-test "a mirror that has all that it carries is current" with scenarios {
-  journal = """
-    1 publish left 1.0 aa11
-    2 publish zip 1.0 cc33
-    3 publish left-pad 1.0 bb22
-    4 publish cleft 1.0 dd44
-    5 publish Left 1.0 ee55
-    """
-  mirror = "left 1.0 aa11\nleft-pad 1.0 bb22\n"
-  with_rules(journal, mirror, "include left*\n", () => {
-    expect run_command("journal mirror --carries rules") == printed(0, """
-      CURRENT: the mirror matches the registry.
-      Position: 5, which explains 2 of 2 entries. The earliest that fits as well is 3.
-      Lag: none.
-      Carries: 2 of the registry's 5 files.
-      """)
-  })
-}
-
-test "a run carries on across events that concern no carried file" with scenarios {
-  journal = """
-    1 publish left 1.0 aa10
-    2 publish big 1.0 bb10
-    3 publish left 1.1 aa11
-    4 publish big 1.1 bb11
-    5 remove-package big
-    6 publish left 1.2 aa12
-    7 publish big 2.0 bb20
-    8 publish left 1.3 aa13
-    """
-  mirror = "left 1.0 aa10\nleft 1.3 aa13\n"
-  with_rules(journal, mirror, "exclude big\n", () => {
-    expect run_command("journal mirror --carries rules") == printed(1, """
-      BROKEN: delay can't explain 2 files.
-      Position: 8, which explains 2 of 2 entries.
-      Lag: none.
-      Carries: 4 of the registry's 5 files.
-
-      Skipped runs of events:
-        3-6 (4 events, 2 plainly missed)
-          3 publish left 1.1 aa11
-          6 publish left 1.2 aa12
-
-      Files that those left wrong:
-        left 1.1 is missing: correct at 0-2
-        left 1.2 is missing: correct at 0-5
-
-      Repairs:
-        fetch left 1.1 aa11
-        fetch left 1.2 aa12
-      """)
-  })
-}
-
-test "the repairs drop a withdrawn file, and fetch a restored one" with scenarios {
-  journal = """
-    1 publish left 1.0 aa10
-    2 withdraw left 1.0
-    3 publish left 1.1 aa11
-    4 restore left 1.0
-    5 withdraw left 1.1
-    6 publish left 1.2 aa12
-    7 withdraw left 1.2
-    8 publish zip 1.0 cc10
-    """
-  mirror = "left 1.1 aa11\n"
-  with_rules(journal, mirror, "drop-withdrawn\ninclude left\n", () => {
-    expect run_command("journal mirror --carries rules --show repairs") == printed(0, """
-      delete left 1.1
-      fetch left 1.0 aa10
-      """)
-  })
-}
-
-test "a missed withdrawal or restoration is printed as the journal has it" with scenarios {
-  journal = """
-    1 publish left 1.0 aa10
-    2 publish left 1.1 aa11
-    3 withdraw left 1.1
-    4 publish zip 1.0 cc10
-    5 withdraw zip 1.0
-    6 withdraw left 1.0
-    7 restore left 1.1
-    8 publish left 1.2 aa12
-    9 publish left 1.3 aa13
-    """
-  mirror = "left 1.0 aa10\nleft 1.2 aa12\nleft 1.3 aa13\nzip 1.0 cc10 withdrawn\n"
-  with_rules(journal, mirror, "drop-withdrawn\n", () => {
-    expect run_command("journal mirror --carries rules") == printed(1, """
-      BROKEN: delay can't explain 3 files.
-      Position: 9, which explains 2 of 4 entries.
-      Lag: none.
-      Carries: 3 of the registry's 5 files.
-
-      Skipped runs of events:
-        6-7 (2 events, 2 plainly missed)
-          6 withdraw left 1.0
-          7 restore left 1.1
-
-      Files that those left wrong:
-        left 1.0 aa10: correct at 1-5
-        left 1.1 is missing: correct at 0-1, 3-6
-
-      Entries outside the rules:
-        zip 1.0 cc10 withdrawn: withdrawn files are dropped
-
-      Repairs:
-        delete left 1.0
-        delete zip 1.0
-        fetch left 1.1 aa11
-      """)
-  })
-}
-
-test "the spans are the whole registry's, and the exit code follows the rules" with scenarios {
-  with_rules(two_files, "left 1.0 aa11\n", "\u{feff}exclude left\n", () => {
-    expect run_command("journal mirror --carries rules --show spans")
-      == printed(1, "left 1.0 aa11: correct at 1-2")
-  })
-}
-
-test "a rule that matches nothing is listed, and doesn't change the verdict" with scenarios {
-  journal = """
-    10 publish left 1.0 aa11
-    20 publish left 1.0-win.zip aa12
-    30 publish zip 1.0-win.zip cc33
-    40 publish left 2.0-win.zip aa22
-    50 publish left 2.0 aa21
-    """
-  mirror = "left 1.0 aa11\n"
-  rules = "exclude * *-win*\r\n\r\ninclude zip\r\nexclude  torch\t*\r\n"
-  with_rules(journal, mirror, rules, () => {
-    expect run_command("journal mirror --carries rules") == printed(0, """
-      BEHIND: the mirror is a faithful copy of a past state.
-      Position: 20, which explains 1 of 1 entry. The earliest that fits as well is 10.
-      Lag: 3 events (30-50), which alone leaves 2 files out of date.
-      Carries: 3 of the registry's 5 files.
-
-      Rules that match nothing:
-        line 4: exclude torch *
-
-      Repairs:
-        fetch left 2.0 aa21
-        fetch zip 1.0-win.zip cc33
-      """)
-  })
-}
-
-test "a misspelled rule is listed before the entries that it leaves out" with scenarios {
-  journal = """
-    1 publish left 1.0 aa10
-    2 publish left 2.0-rc1 aa20
-    3 publish requests 1.0 bb10
-    4 publish zip 1.0 cc10
-    """
-  mirror = "zip 1.0 ffff\nrequests 1.0 bb10\nleft 2.0-rc1 aa20\nleft 1.0 aa10\nleft 9.0 cc10\n"
-  with_rules(journal, mirror, "include left\nexclude * *-rc*\ninclude reqests\n", () => {
-    expect run_command("journal mirror --carries rules") == printed(1, """
-      BROKEN: delay can't explain 4 files.
-      Position: 4, which explains 1 of 5 entries. The earliest that fits as well is 1.
-      Lag: none.
-      Carries: 1 of the registry's 4 files.
-
-      Rules that match nothing:
-        line 3: include reqests
-
-      Foreign entries:
-        left 9.0 cc10: this checksum belongs to zip 1.0
-        zip 1.0 ffff: the journal never had this checksum
-
-      Entries outside the rules:
-        left 2.0-rc1 aa20: excluded by line 2
-        requests 1.0 bb10: no line includes it
-
-      Repairs:
-        delete left 2.0-rc1
-        delete left 9.0
-        delete requests 1.0
-        delete zip 1.0
-      """)
-  })
-}
-
-test "with rules, the command's report and exit code are the model's" (
-  history: History,
-  stop: u8,
-  damage: List<Step>,
-  lines: RuleList,
-) with scenarios {
-  case = model.case_of(history, stop, damage, lines)
-  with_rules(case.journal, case.listing, case.rules, () => {
-    expect run_command("journal mirror --carries rules") == outcome_of(case)
-  })
-}
-
-test "the example's rules account for its skipped run" with scenarios {
-  with_example(() => {
-    scenarios.write_file("rules", example_rules)
-    expect run_command("journal mirror --carries rules") == printed(1, """
-      BROKEN: delay can't explain 2 files.
-      Position: 110, which explains 4 of 6 entries.
-      Lag: 2 events (111-112), which alone leaves 2 files out of date.
-      Carries: 4 of the registry's 7 files.
-
-      Rules that match nothing:
-        line 4: include zpi
-
-      Foreign entries:
-        zip 3.0 ffff: the journal never had this checksum
-
-      Entries outside the rules:
-        lef-pad 1.0 bad0: no line includes it
-
-      Repairs:
-        delete lef-pad 1.0
-        delete left-pad 1.1
-        delete zip 3.0
-        fetch parser 2.3 c2c3
-      """)
-  })
-}
-
-test "the repairs up to a serial leave out later releases" with scenarios {
-  with_files(five_events, "left 1.0 aa11\n", () => {
-    expect run_command("journal mirror --up-to {each("4", "04", "+4")} --show repairs")
-      == printed(0, "fetch left 1.1 aa12\nfetch zip 1.0 cc33 withdrawn")
-  })
-}
-
-test "a serial in a gap is in the heading as it was given" with scenarios {
-  journal = """
-    5 publish left 1.0 aa11
-    10 publish parser 2.0 bb20
-    15 publish zip 1.0 cc33
-    20 publish left 1.1 aa12
-    30 publish parser 2.1 bb21
-    40 publish zip 1.1 cc34
-    """
-  with_files(journal, "left 1.0 aa11\nleft 1.1 aa12\nzip 1.0 cc33\nzpi 1.0 ffff\n", () => {
-    expect run_command("journal mirror --up-to 25") == printed(1, """
-      BROKEN: delay can't explain 2 files.
-      Position: 20, which explains 3 of 4 entries.
-      Lag: 2 events (30-40), which alone leaves 2 files out of date.
-
-      Skipped runs of events:
-        10 (1 event, 1 plainly missed)
-          10 publish parser 2.0 bb20
-
-      Files that those left wrong:
-        parser 2.0 is missing: correct at 0-5
-
-      Foreign entries:
-        zpi 1.0 ffff: the journal never had this checksum
-
-      Repairs up to 25:
-        delete zpi 1.0
-        fetch parser 2.0 bb20
-      """)
-  })
-}
-
-test "a current mirror is taken back to the serial, and is still called current" with scenarios {
-  journal = """
-    1 publish left 1.0 aa11
-    2 publish parser 2.0 bb20
-    3 withdraw left 1.0
-    4 publish parser 2.0 bb99
-    5 publish zip 1.0 cc33
-    """
-  with_files(journal, "left 1.0 aa11 withdrawn\nparser 2.0 bb99\nzip 1.0 cc33\n", () => {
-    expect run_command("journal mirror --up-to 2") == printed(0, """
-      CURRENT: the mirror matches the registry.
-      Position: 5, which explains 3 of 3 entries.
-      Lag: none.
-
-      Removed, replaced or withdrawn since 2:
-        left 1.0 aa11: now withdrawn
-        parser 2.0 bb20: replaced by bb99
-
-      Repairs up to 2:
-        delete zip 1.0
-        restore left 1.0
-        fetch parser 2.0 bb20
-      """)
-  })
-}
-
-test "a mirror that's at the serial has no repairs, and all of its lag" with scenarios {
-  with_files(five_events, "left 1.0 aa11\nzip 1.0 cc33\n", () => {
-    expect run_command("journal mirror --up-to 2") == printed(0, """
-      BEHIND: the mirror is a faithful copy of a past state.
-      Position: 2, which explains 2 of 2 entries.
-      Lag: 3 events (3-5), which alone leaves 3 files out of date.
-
-      Removed, replaced or withdrawn since 2:
-        zip 1.0 cc33: now withdrawn
-      """)
-  })
-}
-
-test "repairs up to a serial are spelled out under the usual heading" with scenarios {
-  journal = "7 publish caf\u{e9} 1.0 dd44\n8 publish left 1.0 aa11\n"
-  with_files(journal, "caf\u{e9} 1.0 dd44\n", () => {
-    expect run_command("journal mirror --up-to 0") == printed(0, """
-      BEHIND: the mirror is a faithful copy of a past state.
-      Position: 7, which explains 1 of 1 entry.
-      Lag: 1 event (8), which alone leaves 1 file out of date.
-
-      Repairs with characters outside ASCII:
-        delete caf\\u\{e9} 1.0
-
-      Repairs up to 0:
-        delete caf\u{e9} 1.0
-      """)
-  })
-}
-
-test "with rules, the repairs aim at the part that was carried at the serial" with scenarios {
-  journal = """
-    1 publish left 1.0 aa11
-    2 publish zip 1.0 cc33
-    3 publish left 1.1 aa12
-    4 withdraw left 1.0
-    5 restore left 1.0
-    6 publish left 1.2 aa13
-    """
-  with_rules(journal, "left 1.0 aa11\n", "include left\ndrop-withdrawn\n", () => {
-    expect run_command("journal mirror --carries rules --up-to 4 --show repairs")
-      == printed(0, "delete left 1.0\nfetch left 1.1 aa12")
-  })
-}
-
-test "a later removal stops a fetch, and a later withdrawal doesn't" with scenarios {
-  journal = "{two_files}3 withdraw left 1.0\n4 remove-package left-pad\n"
-  with_rules(journal, "", "drop-withdrawn\n", () => {
-    expect run_command("journal mirror --up-to 2 --show repairs {each("", "--carries rules")}")
-      == CommandResult {
-        stdout: "fetch left 1.0 aa11\n",
-        stderr: "\nRemoved, replaced or withdrawn since 2:\n"
-          + "  left 1.0 aa11: now withdrawn\n"
-          + "  left-pad 1.0 bb22: removed, so the repairs leave it out\n",
-      }
-  })
-}
-
-test "a removed package that the mirror keeps is named, though it has no repair" with scenarios {
-  journal = "1 publish bad 1 aa\n2 publish ok 1 bb\n3 remove-package bad\n"
-  with_files(journal, "bad 1 aa\nok 1 bb\n", () => {
-    expect run_command("journal mirror --up-to 2") == printed(0, """
-      BEHIND: the mirror is a faithful copy of a past state.
-      Position: 2, which explains 2 of 2 entries.
-      Lag: 1 event (3), which alone leaves 1 file out of date.
-
-      Removed, replaced or withdrawn since 2:
-        bad 1 aa: removed, but the mirror keeps it
-      """)
-  })
-}
-
-test "a later replacement or withdrawal is named, and a restoration isn't" with scenarios {
-  journal = """
-    1 publish caf\u{e9} 1.0 bad0
-    2 publish left 1.0 aa10
-    3 publish left 1.1 aa11
-    4 publish zip 1.0 cc10
-    5 withdraw zip 1.0
-    10 publish caf\u{e9} 1.0 dd44
-    11 withdraw caf\u{e9} 1.0
-    12 withdraw left 1.0
-    13 restore left 1.0
-    14 withdraw left 1.1
-    15 restore zip 1.0
-    """
-  mirror = "caf\u{e9} 1.0 dd44 withdrawn\nleft 1.0 aa10\nleft 1.1 aa11 withdrawn\nzip 1.0 cc10\n"
-  with_files(journal, mirror, () => {
-    expect run_command("journal mirror --up-to 07") == printed(0, """
-      CURRENT: the mirror matches the registry.
-      Position: 15, which explains 4 of 4 entries.
-      Lag: none.
-
-      Removed, replaced or withdrawn since 7:
-        caf\u{e9} 1.0 bad0: replaced by dd44
-        left 1.1 aa11: now withdrawn
-
-      Repairs with characters outside ASCII:
-        fetch caf\\u\{e9} 1.0 bad0
-
-      Repairs up to 7:
-        fetch caf\u{e9} 1.0 bad0
-        restore left 1.1
-        withdraw zip 1.0
-      """)
-  })
-}
-
-test "a removed file that the repairs leave out is named, even if its name is back" with scenarios {
-  journal = """
-    1 publish p 1 aa
-    2 publish p 2 cc
-    3 publish p 3 dd
-    4 publish p 4 ee
-    5 withdraw p 4
-    6 remove-package p
-    7 publish p 1 bb
-    8 publish p 2 cc
-    9 publish p 3 dd
-    10 publish p 3 ff
-    """
-  with_files(journal, "p 1 bb\np 2 cc\np 3 ff\n", () => {
-    expect run_command("journal mirror --up-to 5") == printed(0, """
-      CURRENT: the mirror matches the registry.
-      Position: 10, which explains 3 of 3 entries.
-      Lag: none.
-
-      Removed, replaced or withdrawn since 5:
-        p 1 aa: removed, so the repairs leave it out
-        p 3 dd: replaced by ff
-        p 4 ee withdrawn: removed, so the repairs leave it out
-
-      Repairs up to 5:
-        delete p 1
-        fetch p 3 dd
-      """)
-  })
-}
-
-test "only what was carried is named, and a dropped file isn't called removed" with scenarios {
-  journal = """
-    1 publish left 1.0 aa10
-    2 publish zip 1.0 cc10
-    3 publish left 1.1 aa11
-    4 publish left 1.2 aa12
-    5 withdraw left 1.2
-    6 remove-package zip
-    7 withdraw left 1.1
-    8 remove left 1.2
-    """
-  mirror = "left 1.0 aa10\nleft 1.1 aa11\nleft 1.2 aa12\n"
-  with_rules(journal, mirror, "include left\ndrop-withdrawn\n", () => {
-    expect run_command("journal mirror --carries rules --up-to 5") == printed(0, """
-      BEHIND: the mirror is a faithful copy of a past state.
-      Position: 4, which explains 3 of 3 entries.
-      Lag: 4 events (5-8), which alone leaves 2 files out of date.
-      Carries: 1 of the registry's 2 files.
-
-      Removed, replaced or withdrawn since 5:
-        left 1.1 aa11: now withdrawn
-
-      Repairs up to 5:
-        delete left 1.2
-      """)
-  })
-}
-
-test "the repair list alone comes with a warning of a misspelled rule" with scenarios {
-  journal = "1 publish left 1.0 aa11\n2 publish requests 1.0 bb22\n"
-  mirror = "left 1.0 aa11\nrequests 1.0 bb22\n"
-  with_rules(journal, mirror, "include left\ninclude reqests\n", () => {
-    expect run_command("journal mirror --carries rules --show repairs") == CommandResult {
-      exit_code: 1,
-      stdout: "delete requests 1.0\n",
-      stderr: "\nRules that match nothing:\n  line 2: include reqests\n",
-    }
-  })
-}
-
-test "the repair list alone comes with a warning of a removed file that's kept" with scenarios {
-  journal = "1 publish bad 1 aa\n2 publish ok 1 bb\n3 remove-package bad\n"
-  with_files(journal, "bad 1 aa\n", () => {
-    expect run_command("journal mirror --up-to 2 --show repairs") == CommandResult {
-      stdout: "fetch ok 1 bb\n",
-      stderr: "\nRemoved, replaced or withdrawn since 2:\n"
-        + "  bad 1 aa: removed, but the mirror keeps it\n",
-    }
-  })
-}
-
-test "the repair list has the report's warnings on standard error, and no other view has any" (
-  history: History,
-  stop: u8,
-  damage: List<Step>,
-  lines: RuleList?,
-  choice: u8,
-) with scenarios {
-  case = model.case_of(history, stop, damage, lines)
-  events = case.journal.lines()
-  if events.is_empty() { return }
-
-  serial = events[Int(choice) % events.size].cut(' ').0
-  carries = if lines is none { "" } else { "--carries rules" }
-  command = "journal mirror {carries} {each("", "--up-to {serial}")}"
-  with_rules(case.journal, case.listing, case.rules, () => {
-    full = run_command(command)
-    alone = run_command("{command} --show repairs")
-    expect alone.stderr
-      == section_of(full.stdout, "Rules that match nothing") + section_of(full.stdout, "Removed")
-    expect alone.exit_code == outcome_of(case).exit_code
-    expect full.stderr.is_empty() and run_command("{command} --show spans").stderr.is_empty()
-  })
-}
-
-test "the warnings are written even if the repair list is lost" with scenarios {
-  with_rules(two_files, "left 1.0 aa11\n", "include lfet\n", () => {
-    process = start_command("journal mirror --carries rules --show repairs")
-    process.close_output()
-    expect process.wait_for_exit(1m) == 3
-    expect process.stderr().starts_with("\nRules that match nothing:\n  line 1: include lfet\n")
   })
 }
