@@ -72,3 +72,23 @@ test "only the case of a hex checksum is ignored" with scenarios {
     expect outcome.stdout.contains("pad 1 {held}: the journal never had this checksum") != is_same
   })
 }
+
+test "a line may be repeated in another case, and hex is printed in lower case" with scenarios {
+  journal = "1 publish left 1.0 SHA256:AB12\n2 publish left 1.1 Zm9v\n3 publish zip 1.0 cc33\n"
+  mirror = "left 1.0 sha256:ab12\nleft 1.1 zm9v\nzip 1.0 CC33 withdrawn\nleft 1.0 Sha256:aB12\n"
+  with_files(journal, "", () => {
+    expect run_command("journal -", input: mirror) == printed(1, """
+      BROKEN: delay can't explain 2 files.
+      Position: 3, which explains 1 of 3 entries. The earliest that fits as well is 1.
+      Lag: none.
+
+      Foreign entries:
+        left 1.1 zm9v: the journal never had this checksum
+        zip 1.0 cc33 withdrawn: the file was never withdrawn with this checksum
+
+      Repairs:
+        fetch left 1.1 Zm9v
+        restore zip 1.0
+      """)
+  })
+}

@@ -1,10 +1,12 @@
-// All that the command refuses: first the command line, and then the inputs.
+// All that the command refuses: bad command lines, bad lines and events, and incomplete inputs.
 import server/scenarios { CommandResult, run_command }
 import ../main {
   cut_off, example_journal, example_mirror, example_rules, five_events, no_events, refused,
   two_files, with_example, with_files, with_rules,
 }
 import ../report
+
+const left_and_zip = "1 publish left 1.0 aa11\n2 publish zip 1.0 cc33\n"
 
 fn expect_given_twice(option: Str, outcome: CommandResult) {
   expect outcome.exit_code == 2 and outcome.stdout.is_empty()
@@ -58,6 +60,12 @@ test "an option that's given twice is refused, in any place and with any value" 
   with_rules(two_files, "left 1.0 aa11\n", "include left\n", () => {
     command = each("journal mirror {once} {again}", "{once} journal {again} mirror")
     expect_given_twice(option, run_command(command))
+  })
+}
+
+test "a view that's given twice is refused, even if it's spelled in two ways" with scenarios {
+  with_files(left_and_zip, "left 1.0 aa11\n", () => {
+    expect_given_twice("--show", run_command("journal mirror --show spans --show=spans"))
   })
 }
 
@@ -234,5 +242,32 @@ test "a journal of blank lines is refused, whatever the listing holds" (
   with_files(each("", "\u{feff}\n") + blanks.map(blank => blank.line).join(""), "", () => {
     scenarios.write_file("mirror", each("".bytes, example_mirror, noise))
     expect run_command("journal mirror --show {view.name}") == refused(no_events)
+  })
+}
+
+// Which is reported, if several things are wrong
+
+test "a bad journal is reported before a serial past its end, or a bad listing" with scenarios {
+  with_files(
+    "1 publish bad 1.0 aa11\n2 remove-package bad\n3 restore bad 1.0\n",
+    "bad 1.0\n",
+    () => {
+      expect run_command("journal mirror --up-to 9")
+        == refused("journal: `3 restore bad 1.0` names a file that was removed or never published")
+    },
+  )
+}
+
+test "a serial past the journal's end is reported before a bad listing" with scenarios {
+  with_files(left_and_zip, "left 1.0\n", () => {
+    expect run_command("journal mirror --up-to 3")
+      == refused("--up-to 3 is past the journal's end, so the journal may be stale")
+  })
+}
+
+test "a bad listing is reported before bad rules" with scenarios {
+  with_rules(left_and_zip, "left 1.0 aa11\nleft 1.0 aa11 withdrawn\n", "carry left\n", () => {
+    expect run_command("journal mirror --carries rules")
+      == refused("mirror:2: an earlier line says something else about this file")
   })
 }

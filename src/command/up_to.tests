@@ -127,6 +127,23 @@ test "a later removal stops a fetch, and a later withdrawal doesn't" with scenar
   })
 }
 
+test "under drop-withdrawn, a mark is restored and a later withdrawal is fetched" with scenarios {
+  journal = """
+    1 publish left 1.0 aa10
+    2 publish left 1.1 aa11
+    3 withdraw left 1.1
+    4 restore left 1.1
+    5 withdraw left 1.0
+    """
+  with_rules(journal, "left 1.1 aa11 withdrawn\n", "drop-withdrawn\n", () => {
+    expect run_command("journal mirror --carries rules --up-to 4 --show repairs") == CommandResult {
+      exit_code: 1,
+      stdout: "fetch left 1.0 aa10\nrestore left 1.1\n",
+      stderr: "\nRemoved, replaced or withdrawn since 4:\n  left 1.0 aa10: now withdrawn\n",
+    }
+  })
+}
+
 // The section on what was removed, replaced or withdrawn since
 
 test "a removed package that the mirror keeps is named, though it has no repair" with scenarios {
@@ -234,6 +251,44 @@ test "only what was carried is named, and a dropped file isn't called removed" w
 
       Repairs up to 5:
         delete left 1.2
+      """)
+  })
+}
+
+test "removed files are named after the skips, which heed no serial" with scenarios {
+  journal = """
+    1 publish left 1.0 aa10
+    2 publish spam 1.0 bb10
+    3 publish spam 1.1 bb11
+    4 remove-package spam
+    5 remove left 1.0
+    6 publish zip 1.0 cc10
+    """
+  with_files(journal, "spam 1.0 bb10\nspam 1.1 bb11\nzip 1.0 cc10\n", () => {
+    expect run_command("journal mirror --up-to 3") == printed(1, """
+      BROKEN: delay can't explain 2 files.
+      Position: 3, which explains 2 of 3 entries.
+      Lag: 3 events (4-6), which alone leaves 2 files out of date.
+
+      Events that may have been skipped:
+        1 publish left 1.0 aa10
+
+      Files that those left wrong:
+        left 1.0 is missing: correct at 0, 5-6
+
+      Events in the lag that were plainly missed:
+        4 remove-package spam
+
+      Entries ahead of the position:
+        zip 1.0 cc10: correct at 6
+
+      Removed, replaced or withdrawn since 3:
+        left 1.0 aa10: removed, so the repairs leave it out
+        spam 1.0 bb10: removed, but the mirror keeps it
+        spam 1.1 bb11: removed, but the mirror keeps it
+
+      Repairs up to 3:
+        delete zip 1.0
       """)
   })
 }

@@ -1,6 +1,6 @@
 // What `--show repairs` writes to standard error.
 import server/scenarios { CommandResult, run_command, start_command }
-import ../main { outcome_of, two_files, with_files, with_rules }
+import ../main { outcome_of, printed, two_files, with_files, with_rules }
 import ../model { History, RuleList, Step }
 import ../sections { section_of }
 
@@ -57,5 +57,23 @@ test "the warnings are written even if the repair list is lost" with scenarios {
     process.close_output()
     expect process.wait_for_exit(1m) == 3
     expect process.stderr().starts_with("\nRules that match nothing:\n  line 1: include lfet\n")
+  })
+}
+
+test "the spans come with no warning, and heed neither the rules nor the serial" with scenarios {
+  journal = """
+    10 publish left 1.0 AA11
+    20 publish zip 1.0 cc33
+    30 withdraw left 1.0
+    40 restore left 1.0
+    50 remove zip 1.0
+    """
+  mirror = "zip 1.0 cc33\nleft 1.0 aa11\nleft 2.0 ffff\n"
+  with_rules(journal, mirror, "include left\ninclude lfet\n", () => {
+    expect run_command("journal mirror --carries rules --up-to 20 --show spans") == printed(1, """
+      left 1.0 aa11: correct at 10-20, 40-50
+      left 2.0 ffff: never correct
+      zip 1.0 cc33: correct at 20-40
+      """)
   })
 }
