@@ -1,7 +1,7 @@
 // Runs the real main on a simulated machine. The tests that use this are in src/command/, with a
 // file for each subject.
 import server/scenarios { CommandResult }
-import ./model
+import ./model/slow { Case }
 
 pub const example_journal = embed "../example/journal.txt"
 pub const example_mirror = embed "../example/mirror.txt"
@@ -52,7 +52,7 @@ pub fn cut_off(name: Str, line_number: Int) -> CommandResult {
 pub const no_events = "journal: the journal has no events, so there's nothing to compare with"
 
 // What the command should give for a case of the model.
-pub fn outcome_of(case: model.Case) -> CommandResult {
+pub fn outcome_of(case: Case) -> CommandResult {
   if case.journal.is_empty() { return refused(no_events) }
   exit_code: u8 = if case.report.starts_with("BROKEN") { 1 } else { 0 }
   CommandResult { exit_code, stdout: case.report }

@@ -1,7 +1,8 @@
 // A mirror that carries only part of the registry, with `--carries`.
 import server/scenarios { run_command }
 import ../main { example_rules, outcome_of, printed, two_files, with_example, with_rules }
-import ../model { History, RuleList, Step }
+import ../model/drawn { History, RuleList, Step }
+import ../model/slow
 
 test "the example's rules account for its skipped run" with scenarios {
   with_example(() => {
@@ -219,7 +220,7 @@ test "with rules, the command's report and exit code are the model's" (
   damage: List<Step>,
   lines: RuleList,
 ) with scenarios {
-  case = model.case_of(history, stop, damage, lines)
+  case = slow.case_of(history, stop, damage, lines)
   with_rules(case.journal, case.listing, case.rules, () => {
     expect run_command("journal mirror --carries rules") == outcome_of(case)
   })

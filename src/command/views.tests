@@ -1,7 +1,8 @@
 // The three views and the exit codes, for a mirror with no rules and no serial to stop at.
 import server/scenarios { run_command, start_command }
 import ../main { outcome_of, printed, with_example, with_files }
-import ../model { History, Step }
+import ../model/drawn { History, Step }
+import ../model/slow
 
 test "the example has lag, a skipped run and a foreign entry" with scenarios {
   with_example(() => {
@@ -156,7 +157,7 @@ test "the command's report and exit code are the model's" (
   stop: u8,
   damage: List<Step>,
 ) with scenarios {
-  case = model.case_of(history, stop, damage)
+  case = slow.case_of(history, stop, damage)
   with_files(case.journal, case.listing, () => {
     expect run_command("journal mirror") == outcome_of(case)
   })

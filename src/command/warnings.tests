@@ -1,7 +1,8 @@
 // What `--show repairs` writes to standard error.
 import server/scenarios { CommandResult, run_command, start_command }
 import ../main { outcome_of, printed, two_files, with_files, with_rules }
-import ../model { History, RuleList, Step }
+import ../model/drawn { History, RuleList, Step }
+import ../model/slow
 import ../sections { section_of }
 
 test "the repair list alone comes with a warning of a misspelled rule" with scenarios {
@@ -34,7 +35,7 @@ test "the repair list has the report's warnings on standard error, and no other 
   lines: RuleList?,
   choice: u8,
 ) with scenarios {
-  case = model.case_of(history, stop, damage, lines)
+  case = slow.case_of(history, stop, damage, lines)
   events = case.journal.lines()
   if events.is_empty() { return }
 

@@ -1,54 +1,12 @@
-// Compares the program with a slow model that keeps a whole copy of the registry at each position.
-// The model works on the text that goes in and comes out, and shares no code with the program.
-import ./comparison { Comparison }
-import ./journal { locate_serial }
-import ./registry { replay }
-import ./report
-import ./rules { Rules }
-import ./samples { events_of, listing_of, rules_of }
-import ./sections { lines_under, section_of }
-import ./skips
-
-// There are few of each, so that events often meet. The last of each isn't ASCII.
-pub table Package | word: Str {
-  p               | "p"
-  q               | "\u{440}"
-}
-
-pub table Version | word: Str {
-  v1              | "v1"
-  v2              | "v2"
-  v3              | "v2\u{200b}"
-}
-
-pub table Checksum | word: Str {
-  a                | "a"
-  b                | "b"
-  c                | "\u{1f4e6}"
-}
-
-pub type Step =
-  | publish(Package, Version, Checksum)
-  | withdraw(Package, Version)
-  | restore(Package, Version)
-  | remove(Package, Version)
-  | remove_package(Package)
+// A slow model of the program, which keeps a whole copy of the registry at each position. It works
+// on the text that goes in and comes out, and mustn't import any of the program's modules.
+import ./drawn { Checksum, History, Package, Rule, RuleList, Step, Version, all_files }
 
 // Maps "PACKAGE FILE" to "CHECKSUM" or "CHECKSUM withdrawn".
-type State = Map<Text, Text>
-
-fn Step.line(self) -> Text {
-  match self {
-    :publish(package, version, checksum) => "publish {package.word} {version.word} {checksum.word}"
-    :withdraw(package, version) => "withdraw {package.word} {version.word}"
-    :restore(package, version) => "restore {package.word} {version.word}"
-    :remove(package, version) => "remove {package.word} {version.word}"
-    :remove_package(package) => "remove-package {package.word}"
-  }
-}
+pub type State = Map<Text, Text>
 
 // Applies a journal's action or a repair. Returns false if it marks a file that isn't there.
-fn apply(edit state: State, line: Str) -> Bool {
+pub fn apply(edit state: State, line: Str) -> Bool {
   parts = line.words().list()
   if parts.is_empty() { return true }
   if parts[0] == "remove-package" {
@@ -68,11 +26,8 @@ fn apply(edit state: State, line: Str) -> Bool {
   true
 }
 
-// Each step comes with the number of serials that are left unused before it.
-pub type History = List<(Step, u8)>
-
 // There's a serial and a state for each position, so `actions[i]` has `serials[i + 1]`.
-type World {
+pub data World {
   steps: List<Step> = [],
   actions: List<Text>,  // what each step asks of the mirror, which is "" if it asks nothing
   serials: List<Int>,
@@ -84,7 +39,7 @@ type World {
 }
 
 // Leaves out the steps that a journal may not have. src/registry.tests shows that they're refused.
-fn World.new(history: History) -> World {
+pub fn World.new(history: History) -> World {
   var world = World { actions: [], serials: [0], states: [Map()] }, state: State = Map()
   for (step, unused) in history {
     if not apply(edit state, step.line()) { continue }
@@ -103,39 +58,8 @@ fn World.new(history: History) -> World {
   world
 }
 
-// Each pattern comes with the names that it matches, so the model has no matching to get wrong.
-pub table PackagePattern | word: Str | matched: Str {
-  p                      | "p"       | "p"
-  q                      | "\u{440}" | "q"
-  around_p               | "*p*"     | "p"
-  star                   | "*"       | "p q"
-  misspelled             | "P"       | ""
-}
-
-pub table FilePattern | word: Str | matched: Str {
-  omitted             | ""        | "v1 v2 v3"
-  v1                  | "v1"      | "v1"
-  v2                  | "v2"      | "v2"
-  after_v2            | "v2*"     | "v2 v3"
-  before_2            | "*2"      | "v2"
-  star                | "*"       | "v1 v2 v3"
-  misspelled          | "v?"      | ""
-}
-
-pub type Rule = filter(is_include: Bool, PackagePattern, FilePattern) | drop_withdrawn | blank
-pub type RuleList = List<Rule> where it.any(rule => rule is not :blank)
-
-fn Rule.line(self) -> Text {
-  match self {
-    :filter(is_include, package, file) =>
-      "{if is_include { "include" } else { "exclude" }} {package.word} {file.word}".trim()
-    :drop_withdrawn => "drop-withdrawn"
-    :blank => ""
-  }
-}
-
-fn Rule.matches(self, file: Str) -> Bool {
-  :filter(_, packages, versions) = self else return false
+fn matches(rule: Rule, file: Str) -> Bool {
+  :filter(_, packages, versions) = rule else return false
   Package.all.any(
     package => packages.matched.contains(package.name) and file.starts_with("{package.word} ")
   )
@@ -145,8 +69,8 @@ fn Rule.matches(self, file: Str) -> Bool {
 }
 
 // Why the rules leave out this entry, or none if it's carried.
-fn why_outside(rules: [Rule], file: Str, entry: Str) -> Text? {
-  if rules.find_last_where(rule => rule.matches(file)) is some(index) {
+pub fn why_outside(rules: [Rule], file: Str, entry: Str) -> Text? {
+  if rules.find_last_where(rule => matches(rule, file)) is some(index) {
     if rules[index] is :filter(false, _, _) { return "excluded by line {index + 1}" }
   } else if rules.first_where(rule => rule is :filter(_, _, _)) is some(:filter(true, _, _)) {
     return "no line includes it"
@@ -160,7 +84,7 @@ fn why_outside(rules: [Rule], file: Str, entry: Str) -> Text? {
 }
 
 // The states are cut down from the registry's, and don't come from applying the mirror's actions.
-fn World.carrying(history: History, rules: RuleList) -> World {
+pub fn World.carrying(history: History, rules: RuleList) -> World {
   var world = World { ..World(history), rules }
   for edit state in world.states {
     state.retain((file, entry) => why_outside(rules, file, entry) is none)
@@ -182,52 +106,40 @@ fn World.carrying(history: History, rules: RuleList) -> World {
   world
 }
 
-fn world_of(history: History, rules: RuleList?) -> World {
+pub fn world_of(history: History, rules: RuleList?) -> World {
   if rules is some(lines) { World.carrying(history, lines) } else { World(history) }
 }
 
-fn World.rules_text(self) -> Text { lines_of(@rules.map(rule => rule.line())) }
+pub fn World.rules_text(self) -> Text { lines_of(@rules.map(rule => rule.line())) }
 
-fn World.head(self) -> Int { @actions.size }
+pub fn World.head(self) -> Int { @actions.size }
 
-fn World.positions(self) -> List<Int> { List.filled_by(@states.size, at => at) }
+pub fn World.positions(self) -> List<Int> { List.filled_by(@states.size, at => at) }
 
 // The journal's line for the event that leads to a position.
-fn World.event(self, at: Int) -> Text { "{@serials[at]} {@steps[at - 1].line()}" }
+pub fn World.event(self, at: Int) -> Text { "{@serials[at]} {@steps[at - 1].line()}" }
 
-fn World.journal(self) -> Text { @positions()[1..].map(at => "{@event(at)}\n").join("") }
+pub fn World.journal(self) -> Text { @positions()[1..].map(at => "{@event(at)}\n").join("") }
 
-fn as_listing(state: State) -> Text { state.map((file, entry) => "{file} {entry}\n").join("") }
-
-fn output_of(
-  view: report.View,
-  journal: Str,
-  state: State,
-  rules: Str,
-  up_to: Int? = none,
-) -> Text {
-  registry = replay(events_of(journal))
-  mirror = listing_of(as_listing(state))
-  given =
-    up_to.map(serial => locate_serial(registry.events, serial) else panic("it's past the end"))
-  parsed: Rules? = if rules.is_empty() { none } else { rules_of(rules) }
-  report.render(view, Comparison(registry, mirror, parsed, given))
-}
-
-fn World.output(self, view: report.View, state: State) -> Text {
-  output_of(view, @journal(), state, @rules_text(), @up_to)
-}
+pub fn as_listing(state: State) -> Text { state.map((file, entry) => "{file} {entry}\n").join("") }
 
 // A mirror that stopped somewhere, and was then changed in any way.
-fn World.damaged(self, stop: u8, damage: [Step]) -> State {
+pub fn World.damaged(self, stop: u8, damage: [Step]) -> State {
   var state = @states[Int(stop) % @states.size]
   for step in damage { _ = apply(edit state, step.line()) }
   state
 }
 
-// Every file that a step can name, in order.
-fn all_files() -> List<Text> {
-  Package.all.flat_map(package => Version.all.map(version => "{package.word} {version.word}"))
+// A mirror that applied just the events that lead to these positions.
+pub fn World.following(self, applied: [Int]) -> State {
+  var mirror: State = Map()
+  for at in applied { _ = apply(edit mirror, @actions[at - 1]) }
+  mirror
+}
+
+// Each event's serial and the number before it, which may be in a gap.
+pub fn World.up_to_choices(self) -> List<Int> {
+  @serials[1..].flat_map(serial => [serial - 1, serial])
 }
 
 fn checksum_in(state: State, file: Str) -> Str? { (try state.get(file)).cut(' ').0 }
@@ -270,7 +182,7 @@ fn World.range(self, first: Int, last: Int) -> Text {
   if first == last { "{@serials[first]}" } else { "{@serials[first]}-{@serials[last]}" }
 }
 
-fn World.spans_line(self, mirror: State, file: Str) -> Text {
+pub fn World.spans_line(self, mirror: State, file: Str) -> Text {
   subject = "{file} {mirror.get(file) else "is missing"}"
   correct = @correct_at(mirror, file)
   if correct.is_empty() { return "{subject}: never correct" }
@@ -299,7 +211,7 @@ fn World.outside_line(self, mirror: State, file: Str) -> Text {
 }
 
 // The carried part of the listing after the serial that the repairs aim at.
-fn World.aim(self) -> State {
+pub fn World.aim(self) -> State {
   limit = @up_to else return @states[@head()]
   @states[@serials[1..].count(serial => serial <= limit)]
 }
@@ -319,7 +231,7 @@ fn World.wanted(self, mirror: State) -> State {
   state
 }
 
-fn World.repairs(self, mirror: State) -> List<Text> {
+pub fn World.repairs(self, mirror: State) -> List<Text> {
   wanted = @wanted(mirror)
   var deletions = List<Text>(), others = List<Text>()
   for file in all_files() {
@@ -402,7 +314,7 @@ fn World.carries_line(self) -> Text {
 fn World.unmatched_lines(self) -> List<Text> {
   var lines = List<Text>()
   for index, rule in @rules {
-    is_matched = @registry_states.any(state => state.any((file, _) => rule.matches(file)))
+    is_matched = @registry_states.any(state => state.any((file, _) => matches(rule, file)))
     if rule is :filter(_, _, _) and not is_matched { lines.push("line {index + 1}: {rule.line()}") }
   }
 
@@ -410,7 +322,7 @@ fn World.unmatched_lines(self) -> List<Text> {
 }
 
 // What a listing can show of a file: its checksum or absence, and then its mark.
-type Aspect = contents | mark
+pub type Aspect = contents | mark
 
 fn Aspect.is_same(self, a: State, b: State, file: Str) -> Bool {
   match self {
@@ -419,7 +331,7 @@ fn Aspect.is_same(self, a: State, b: State, file: Str) -> Bool {
   }
 }
 
-fn Aspect.is_set_by(self, action: Str, file: Str) -> Bool {
+pub fn Aspect.is_set_by(self, action: Str, file: Str) -> Bool {
   parts = action.words().list()
   if parts.is_empty() { return false }
   if parts[0] == "remove-package" { return file.starts_with("{parts[1]} ") }
@@ -522,13 +434,13 @@ fn World.run_lines(self, run: [Int]) -> List<Text> {
   ["{@range(first, last)} ({events}, {run.size} plainly missed)"] + run.map(at => "  {@event(at)}")
 }
 
-fn lines_of(lines: [Text]) -> Text { lines.map(line => "{line}\n").join("") }
+pub fn lines_of(lines: [Text]) -> Text { lines.map(line => "{line}\n").join("") }
 
 fn World.since_title(self) -> Text {
   "Removed, replaced or withdrawn since {@up_to else @serials[@head()]}"
 }
 
-fn World.report(self, mirror: State) -> Text {
+pub fn World.report(self, mirror: State) -> Text {
   position = @best_position(mirror)
   var text = lines_of([
     @verdict_line(mirror, position),
@@ -577,281 +489,5 @@ pub fn case_of(history: History, stop: u8, damage: [Step], rules: RuleList? = no
     listing: as_listing(mirror),
     rules: world.rules_text(),
     report: world.report(mirror),
-  }
-}
-
-test "a faithful copy of any state is behind or current, and nothing is flagged" (
-  history: History,
-) {
-  world = World(history)
-  for state in world.states {
-    text = world.output(:report, state)
-    expect text.starts_with(if state == world.states.last() { "CURRENT" } else { "BEHIND" })
-    titles = text.lines().filter(line => line.ends_with(":"))
-    expect titles.all(title => title is "Repairs:" | "Repairs with characters outside ASCII:")
-  }
-}
-
-test "each view is the model's" (history: History, stop: u8, damage: List<Step>) {
-  world = World(history)
-  mirror = world.damaged(stop, damage)
-  expect world.output(:report, mirror) == world.report(mirror)
-  expect world.output(:repairs, mirror) == lines_of(world.repairs(mirror))
-  expect world.output(:spans, mirror)
-    == lines_of(mirror.keys().sorted().map(file => world.spans_line(mirror, file)))
-}
-
-test "a checksum that the journal never had is flagged" (
-  history: History,
-  stop: u8,
-  package: Package,
-  version: Version,
-) {
-  world = World(history)
-  var mirror = world.damaged(stop, [])
-  file = "{package.word} {version.word}"
-  mirror[file] = "f"
-  expect world.output(:report, mirror)
-    .contains("Foreign entries:\n  {file} f: the journal never had this checksum\n")
-}
-
-test "the printed repairs lead to the current listing, and never through a removed file" (
-  history: History,
-  stop: u8,
-  damage: List<Step>,
-) {
-  world = World(history)
-  current = world.states[world.head()]
-  before = world.damaged(stop, damage)
-  var mirror = copy before
-  for line in world.output(:repairs, before).lines() {
-    expect apply(edit mirror, line)
-    expect mirror.all((file, entry) => before.get(file) == entry or current.get(file) == entry)
-  }
-
-  expect mirror == current
-}
-
-test "only events that were skipped are blamed" (history: History, from: u8, length: u8) {
-  world = World(history)
-  first = 1 + Int(from) % world.states.size
-  last = first + Int(length) % world.states.size
-  var mirror: State = Map()
-  for index, action in world.actions {
-    if not first <= index + 1 <= last { _ = apply(edit mirror, action) }
-  }
-
-  // The mirror applies one more event, since a gap at the very end would only be lag.
-  longer = replay(events_of("{world.journal()}{world.serials[world.head()] + 1} publish last 1 f"))
-  runs = skips.find(longer, listing_of("{as_listing(mirror)}last 1 f"), longer.head()).runs
-  expect runs.all(run => run.all(position => first <= position <= last))
-  expect runs.size <= 1
-
-  // There's a run just when some file was left stale.
-  current = world.states[world.head()]
-  expect (runs.size == 1) == (mirror.keys() + current.keys()).any(
-    file => mirror.get(file) != current.get(file)
-      and world.states.any(state => state.get(file) == mirror.get(file))
-  )
-}
-
-// A mirror that applied just the events that lead to these positions.
-fn World.following(self, applied: [Int]) -> State {
-  var mirror: State = Map()
-  for at in applied { _ = apply(edit mirror, @actions[at - 1]) }
-  mirror
-}
-
-// The positions of the events in each run that a report prints.
-fn World.printed_runs(self, text: Str) -> List<List<Int>> {
-  var runs = List<List<Int>>()
-  for line in lines_under(text, "Skipped runs") {
-    if not line.starts_with("  ") {
-      runs.push([])
-      continue
-    }
-
-    at = @positions()[1..].first_where(at => line.trim() == @event(at))
-    runs[runs.size - 1].push(at else panic("the journal has no such event: {line}"))
-  }
-
-  runs
-}
-
-// Checks the report against the model, and against what the mirror really did.
-fn World.check_follower(self, applied: [Int]) {
-  mirror = @following(applied)
-  text = @output(:report, mirror)
-  expect text == @report(mirror)
-  expect @printed_runs(text).all(run => run.all(at => not applied.has(at)))
-  expect @printed_runs(text).all(run => run.all(at => applied.any(later => later > at)))
-
-  // A stale file always has an event to account for it.
-  expect text.contains("\nFiles that those left wrong:")
-    == (text.contains("\nSkipped runs") or text.contains("\nEvents that may have been skipped"))
-}
-
-// The positions that are skipped fall into any number of gaps, and all after the stop are lag.
-test "neither an applied event nor lag is called plainly missed" (
-  history: History,
-  skipped: List<u8>,
-) {
-  world = World(history)
-  for stop in world.positions() {
-    world.check_follower(
-      world.positions()[1..stop + 1]
-        .filter(at => not skipped.any(number => Int(number) % world.states.size == at))
-    )
-  }
-}
-
-type ShortHistory = History where it.size <= 8
-
-test "the report is right for every choice of events from a short journal" (history: ShortHistory) {
-  set_time_limit(120s)
-  world = World(history)
-  for choice in 0..1 << world.head() {
-    world.check_follower(world.positions()[1..].filter(at => ((choice >> (at - 1)) & 1) == 1))
-  }
-}
-
-test "with rules, each view is the model's" (
-  history: History,
-  rules: RuleList,
-  stop: u8,
-  damage: List<Step>,
-) {
-  world = World.carrying(history, rules)
-
-  // The second mirror pays no heed to its rules.
-  for mirror in [world.damaged(stop, damage), World(history).damaged(stop, damage)] {
-    expect world.output(:report, mirror) == world.report(mirror)
-    expect world.output(:repairs, mirror) == lines_of(world.repairs(mirror))
-    expect world.output(:spans, mirror) == World(history).output(:spans, mirror)
-  }
-}
-
-test "with rules, the report is right for every choice of events" (
-  history: ShortHistory,
-  rules: RuleList,
-) {
-  set_time_limit(120s)
-  world = World.carrying(history, rules)
-  for choice in 0..1 << world.head() {
-    applied = world.positions()[1..].filter(at => ((choice >> (at - 1)) & 1) == 1)
-    if applied.all(at => world.actions[at - 1] != "") { world.check_follower(applied) }
-  }
-}
-
-// The lines of a report that name an event or a skipped run, without a run's counts.
-fn skip_lines(text: Str) -> List<Text> {
-  text.lines()
-    .filter(line => line.trim().get(0)?.is_digit() == true)
-    .map(line => copy line.cut('(').0)
-}
-
-test "the skips are the same as if the events that concern no carried file weren't there" (
-  history: History,
-  rules: RuleList,
-  stop: u8,
-  damage: List<Step>,
-) {
-  world = World.carrying(history, rules)
-  mirror = world.damaged(stop, damage)
-  var journal = ""
-  for index, action in world.actions {
-    is_about_carried_file = all_files()
-      .any(file => why_outside(rules, file, "") is none and Aspect.mark.is_set_by(action, file))
-    if is_about_carried_file { journal.add("{world.event(index + 1)}\n") }
-  }
-
-  expect skip_lines(world.output(:report, mirror))
-    == skip_lines(output_of(:report, journal, mirror, world.rules_text()))
-}
-
-// Each event's serial and the number before it, which may be in a gap.
-fn World.up_to_choices(self) -> List<Int> { @serials[1..].flat_map(serial => [serial - 1, serial]) }
-
-test "up to any serial, each view is the model's" (
-  history: History,
-  rules: RuleList?,
-  stop: u8,
-  damage: List<Step>,
-  choice: u8,
-) {
-  plain = world_of(history, rules)
-  if plain.head() == 0 { return }
-  world = World { ..plain, up_to: plain.up_to_choices()[Int(choice) % plain.up_to_choices().size] }
-  for mirror in [world.damaged(stop, damage), World(history).damaged(stop, damage)] {
-    expect world.output(:report, mirror) == world.report(mirror)
-    expect world.output(:repairs, mirror) == lines_of(world.repairs(mirror))
-    expect world.output(:spans, mirror) == plain.output(:spans, mirror)
-  }
-}
-
-test "a serial changes just its section and the repairs, and the last one only their heading" (
-  history: History,
-  rules: RuleList?,
-  stop: u8,
-  damage: List<Step>,
-) {
-  plain = world_of(history, rules)
-  mirror = plain.damaged(stop, damage)
-  usual = plain.output(:report, mirror)
-  for serial in plain.up_to_choices() {
-    text = World { ..plain, up_to: serial }.output(:report, mirror)
-    expect text.cut_text("\nRemoved, replaced").0.cut_text("\nRepairs").0
-      == usual.cut_text("\nRepairs").0
-    if serial == plain.serials.last() {
-      expect text == usual.replace("\nRepairs:", "\nRepairs up to {serial}:")
-    }
-  }
-}
-
-test "the printed repairs leave only what was listed at the serial, and restore nothing removed" (
-  history: History,
-  rules: RuleList?,
-  stop: u8,
-  damage: List<Step>,
-) {
-  plain = world_of(history, rules)
-  current = plain.registry_states[plain.head()]
-  for serial in plain.up_to_choices() {
-    world = World { ..plain, up_to: serial }
-    before = world.damaged(stop, damage)
-    var mirror = copy before
-    for line in world.output(:repairs, before).lines() {
-      expect apply(edit mirror, line)
-      expect mirror.all((file, entry) => before.get(file) == entry or current.has(file))
-    }
-
-    expect mirror.all((file, entry) => world.aim().get(file) == entry)
-  }
-}
-
-// This knows nothing of the reasons, or of what counts as removed.
-test "the report names each file that its repairs leave out, or leave against the registry's word" (
-  history: History,
-  rules: RuleList?,
-  stop: u8,
-  damage: List<Step>,
-) {
-  plain = world_of(history, rules)
-  current = plain.registry_states[plain.head()]
-  before = plain.damaged(stop, damage)
-  for serial in plain.up_to_choices() {
-    world = World { ..plain, up_to: serial }
-    var mirror = copy before
-    for line in world.output(:repairs, before).lines() { expect apply(edit mirror, line) }
-
-    named = section_of(world.output(:report, before), "Removed")
-    for file, entry in mirror {
-      is_vouched_for = current.get(file) == entry or current.get(file) == entry.cut(' ').0
-      expect is_vouched_for != named.contains("\n  {file} {entry}: ")
-    }
-
-    for file, entry in world.aim() {
-      expect mirror.has(file) != named.contains("\n  {file} {entry}: removed, so the repairs leave")
-    }
   }
 }
