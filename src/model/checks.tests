@@ -5,6 +5,12 @@ import ./drawn { History, Package, RuleList, ShortHistory, Step, Version, all_fi
 import ./program
 import ./slow { Aspect, State, World, apply, lines_of, why_outside, world_of }
 
+fn check_views(world: World, mirror: State) {
+  expect program.output(world, :report, mirror) == world.report(mirror)
+  expect program.output(world, :repairs, mirror) == lines_of(world.repairs(mirror))
+  expect program.output(world, :spans, mirror) == lines_of(world.spans(mirror))
+}
+
 // The positions of the events in each run that a report prints.
 fn printed_runs(world: World, text: Str) -> List<List<Int>> {
   var runs = List<List<Int>>()
@@ -34,11 +40,43 @@ fn check_follower(world: World, applied: [Int]) {
     == (text.contains("\nSkipped runs") or text.contains("\nEvents that may have been skipped"))
 }
 
+// Tries every choice of the events that ask something of the mirror.
+fn check_every_follower(world: World) {
+  for choice in 0..1 << world.head() {
+    applied = world.positions()[1..].filter(at => ((choice >> (at - 1)) & 1) == 1)
+    if applied.all(at => world.actions[at - 1] != "") { check_follower(world, applied) }
+  }
+}
+
 // The lines of a report that name an event or a skipped run, without a run's counts.
 fn skip_lines(text: Str) -> List<Text> {
   text.lines()
     .filter(line => line.trim().get(0)?.is_digit() == true)
     .map(line => copy line.cut('(').0)
+}
+
+// The views
+
+test "each view is the model's, with and without rules and a serial" (
+  history: History,
+  rules: RuleList,
+  stop: u8,
+  damage: List<Step>,
+  choice: u8,
+) {
+  heedless = World(history).damaged(stop, damage)  // This mirror pays no heed to any rules.
+  for plain in [World(history), World.carrying(history, rules)] {
+    var worlds: List<World> = [plain], mirrors: List<State> = [heedless]
+    mirrors.push_unique(plain.damaged(stop, damage))
+    serials = plain.up_to_choices()
+    if not serials.is_empty() {
+      worlds.push(World { ..plain, up_to: serials[Int(choice) % serials.size] })
+    }
+
+    for world in worlds {
+      for mirror in mirrors { check_views(world, mirror) }
+    }
+  }
 }
 
 test "a faithful copy of any state is behind or current, and nothing is flagged" (
@@ -51,15 +89,6 @@ test "a faithful copy of any state is behind or current, and nothing is flagged"
     titles = text.lines().filter(line => line.ends_with(":"))
     expect titles.all(title => title is "Repairs:" | "Repairs with characters outside ASCII:")
   }
-}
-
-test "each view is the model's" (history: History, stop: u8, damage: List<Step>) {
-  world = World(history)
-  mirror = world.damaged(stop, damage)
-  expect program.output(world, :report, mirror) == world.report(mirror)
-  expect program.output(world, :repairs, mirror) == lines_of(world.repairs(mirror))
-  expect program.output(world, :spans, mirror)
-    == lines_of(mirror.keys().sorted().map(file => world.spans_line(mirror, file)))
 }
 
 test "a checksum that the journal never had is flagged" (
@@ -76,22 +105,26 @@ test "a checksum that the journal never had is flagged" (
     .contains("Foreign entries:\n  {file} f: the journal never had this checksum\n")
 }
 
-test "the printed repairs lead to the current listing, and never through a removed file" (
+test "a serial changes just its section and the repairs, and the last one only their heading" (
   history: History,
+  rules: RuleList?,
   stop: u8,
   damage: List<Step>,
 ) {
-  world = World(history)
-  current = world.states[world.head()]
-  before = world.damaged(stop, damage)
-  var mirror = copy before
-  for line in program.output(world, :repairs, before).lines() {
-    expect apply(edit mirror, line)
-    expect mirror.all((file, entry) => before.get(file) == entry or current.get(file) == entry)
+  plain = world_of(history, rules)
+  mirror = plain.damaged(stop, damage)
+  usual = program.output(plain, :report, mirror)
+  for serial in plain.up_to_choices() {
+    text = program.output(World { ..plain, up_to: serial }, :report, mirror)
+    expect text.cut_text("\nRemoved, replaced").0.cut_text("\nRepairs").0
+      == usual.cut_text("\nRepairs").0
+    if serial == plain.serials.last() {
+      expect text == usual.replace("\nRepairs:", "\nRepairs up to {serial}:")
+    }
   }
-
-  expect mirror == current
 }
+
+// Skipped events
 
 test "only events that were skipped are blamed" (history: History, from: u8, length: u8) {
   world = World(history)
@@ -131,26 +164,7 @@ test "neither an applied event nor lag is called plainly missed" (
 
 test "the report is right for every choice of events from a short journal" (history: ShortHistory) {
   set_time_limit(120s)
-  world = World(history)
-  for choice in 0..1 << world.head() {
-    check_follower(world, world.positions()[1..].filter(at => ((choice >> (at - 1)) & 1) == 1))
-  }
-}
-
-test "with rules, each view is the model's" (
-  history: History,
-  rules: RuleList,
-  stop: u8,
-  damage: List<Step>,
-) {
-  world = World.carrying(history, rules)
-
-  // The second mirror pays no heed to its rules.
-  for mirror in [world.damaged(stop, damage), World(history).damaged(stop, damage)] {
-    expect program.output(world, :report, mirror) == world.report(mirror)
-    expect program.output(world, :repairs, mirror) == lines_of(world.repairs(mirror))
-    expect program.output(world, :spans, mirror) == program.output(World(history), :spans, mirror)
-  }
+  check_every_follower(World(history))
 }
 
 test "with rules, the report is right for every choice of events" (
@@ -158,11 +172,7 @@ test "with rules, the report is right for every choice of events" (
   rules: RuleList,
 ) {
   set_time_limit(120s)
-  world = World.carrying(history, rules)
-  for choice in 0..1 << world.head() {
-    applied = world.positions()[1..].filter(at => ((choice >> (at - 1)) & 1) == 1)
-    if applied.all(at => world.actions[at - 1] != "") { check_follower(world, applied) }
-  }
+  check_every_follower(World.carrying(history, rules))
 }
 
 test "the skips are the same as if the events that concern no carried file weren't there" (
@@ -184,40 +194,23 @@ test "the skips are the same as if the events that concern no carried file weren
     == skip_lines(program.output_of(:report, journal, mirror, world.rules_text()))
 }
 
-test "up to any serial, each view is the model's" (
-  history: History,
-  rules: RuleList?,
-  stop: u8,
-  damage: List<Step>,
-  choice: u8,
-) {
-  plain = world_of(history, rules)
-  if plain.head() == 0 { return }
-  world = World { ..plain, up_to: plain.up_to_choices()[Int(choice) % plain.up_to_choices().size] }
-  for mirror in [world.damaged(stop, damage), World(history).damaged(stop, damage)] {
-    expect program.output(world, :report, mirror) == world.report(mirror)
-    expect program.output(world, :repairs, mirror) == lines_of(world.repairs(mirror))
-    expect program.output(world, :spans, mirror) == program.output(plain, :spans, mirror)
-  }
-}
+// The repairs
 
-test "a serial changes just its section and the repairs, and the last one only their heading" (
+test "the printed repairs lead to the current listing, and never through a removed file" (
   history: History,
-  rules: RuleList?,
   stop: u8,
   damage: List<Step>,
 ) {
-  plain = world_of(history, rules)
-  mirror = plain.damaged(stop, damage)
-  usual = program.output(plain, :report, mirror)
-  for serial in plain.up_to_choices() {
-    text = program.output(World { ..plain, up_to: serial }, :report, mirror)
-    expect text.cut_text("\nRemoved, replaced").0.cut_text("\nRepairs").0
-      == usual.cut_text("\nRepairs").0
-    if serial == plain.serials.last() {
-      expect text == usual.replace("\nRepairs:", "\nRepairs up to {serial}:")
-    }
+  world = World(history)
+  current = world.states[world.head()]
+  before = world.damaged(stop, damage)
+  var mirror = copy before
+  for line in program.output(world, :repairs, before).lines() {
+    expect apply(edit mirror, line)
+    expect mirror.all((file, entry) => before.get(file) == entry or current.get(file) == entry)
   }
+
+  expect mirror == current
 }
 
 test "the printed repairs leave only what was listed at the serial, and restore nothing removed" (

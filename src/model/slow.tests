@@ -182,14 +182,22 @@ fn World.range(self, first: Int, last: Int) -> Text {
   if first == last { "{@serials[first]}" } else { "{@serials[first]}-{@serials[last]}" }
 }
 
-pub fn World.spans_line(self, mirror: State, file: Str) -> Text {
+fn World.spans_line(self, mirror: State, file: Str, correct: [Int]) -> Text {
   subject = "{file} {mirror.get(file) else "is missing"}"
-  correct = @correct_at(mirror, file)
   if correct.is_empty() { return "{subject}: never correct" }
   firsts = correct.filter(at => not correct.has(at - 1))
   lasts = correct.filter(at => not correct.has(at + 1))
   ranges = List.filled_by(firsts.size, index => @range(firsts[index], lasts[index]))
   "{subject}: correct at {ranges.join(", ")}"
+}
+
+fn World.fault_line(self, mirror: State, file: Str) -> Text {
+  @spans_line(mirror, file, @correct_at(mirror, file))
+}
+
+// The spans are the whole registry's, whatever the options.
+pub fn World.spans(self, mirror: State) -> List<Text> {
+  mirror.keys().sorted().map(file => @spans_line(mirror, file, @listed_at(mirror, file)))
 }
 
 fn World.foreign_line(self, mirror: State, file: Str) -> Text {
@@ -252,7 +260,6 @@ pub fn World.repairs(self, mirror: State) -> List<Text> {
 
 // What has become of each entry that the repairs aim at, if that's a reason not to serve it.
 fn World.since_lines(self, mirror: State) -> List<Text> {
-  if @up_to is none { return [] }
   current = @registry_states[@head()]
   var lines = List<Text>()
   for file in all_files() {
@@ -436,10 +443,6 @@ fn World.run_lines(self, run: [Int]) -> List<Text> {
 
 pub fn lines_of(lines: [Text]) -> Text { lines.map(line => "{line}\n").join("") }
 
-fn World.since_title(self) -> Text {
-  "Removed, replaced or withdrawn since {@up_to else @serials[@head()]}"
-}
-
 pub fn World.report(self, mirror: State) -> Text {
   position = @best_position(mirror)
   var text = lines_of([
@@ -457,19 +460,27 @@ pub fn World.report(self, mirror: State) -> Text {
   foreign = @files_with(mirror, position, "foreign")
   outside = @files_with(mirror, position, "outside")
   outside_ascii = @repairs(mirror).filter(line => spelled_out(line) != line)
-  for (title, lines) in [
+  var sections: List<(Text, List<Text>)> = [
     ("Rules that match nothing", @unmatched_lines()),
     ("Skipped runs of events", runs.flat_map(run => @run_lines(run))),
     ("Events that may have been skipped", doubtful.map(at => @event(at))),
-    ("Files that those left wrong", stale.map(file => @spans_line(mirror, file))),
+    ("Files that those left wrong", stale.map(file => @fault_line(mirror, file))),
     ("Events in the lag that were plainly missed", in_lag.map(at => @event(at))),
-    ("Entries ahead of the position", ahead.map(file => @spans_line(mirror, file))),
+    ("Entries ahead of the position", ahead.map(file => @fault_line(mirror, file))),
     ("Foreign entries", foreign.map(file => @foreign_line(mirror, file))),
     ("Entries outside the rules", outside.map(file => @outside_line(mirror, file))),
-    (@since_title(), @since_lines(mirror)),
-    ("Repairs with characters outside ASCII", outside_ascii.map(line => spelled_out(line))),
-    (if @up_to is some(serial) { "Repairs up to {serial}" } else { "Repairs" }, @repairs(mirror)),
-  ] {
+  ]
+  var repairs_title = "Repairs"
+  if @up_to is some(serial) {
+    sections.push(("Removed, replaced or withdrawn since {serial}", @since_lines(mirror)))
+    repairs_title = "Repairs up to {serial}"
+  }
+
+  sections.push(
+    ("Repairs with characters outside ASCII", outside_ascii.map(line => spelled_out(line)))
+  )
+  sections.push((repairs_title, @repairs(mirror)))
+  for (title, lines) in sections {
     if not lines.is_empty() {
       text.add("\n{title}:\n" + lines_of(lines.map(line => "  {line}")))
     }
